@@ -1,0 +1,60 @@
+// What a panel of volunteers can feel, given each one's threshold. All of this is exact.
+import ./height { Height }
+
+// The lowest height that someone feels reliably, or none if they never reached reliable detection.
+pub type Threshold = Height?
+
+// A percentage of the volunteers.
+pub type Share = Int where 1 <= it <= 100
+
+pub fn is_served(threshold: Threshold, height: Height) -> Bool {
+  claim if threshold is none { not result }
+  claim if threshold is some(needed) { result == (height >= needed) }
+
+  threshold is some(lowest) and lowest <= height
+}
+
+pub fn count_served(thresholds: [Threshold], height: Height) -> Size {
+  thresholds.count(threshold => is_served(threshold, height))
+}
+
+// The fewest volunteers that make up the share. A part of a person rounds up.
+pub fn quorum(panel_size: Size, share: Share) -> Size {
+  claim result * 100 >= panel_size * share
+  claim (result - 1) * 100 < panel_size * share
+
+  (panel_size * share).ceil_div(100)
+}
+
+pub spec fn serves_share(thresholds: [Threshold], height: Height, share: Int) -> Bool {
+  thresholds.count(threshold => is_served(threshold, height)) * 100 >= thresholds.size * share
+}
+
+// Whether `choice` is the lowest available height that serves the share, or none if none does.
+pub spec fn is_lowest_serving(
+  choice: Height?,
+  thresholds: [Threshold],
+  available: [Height],
+  share: Int,
+) -> Bool {
+  if choice is some(chosen) {
+    available.has(chosen) and serves_share(thresholds, chosen, share) and every other in available {
+      other >= chosen or not serves_share(thresholds, other, share)
+    }
+  } else {
+    every other in available { not serves_share(thresholds, other, share) }
+  }
+}
+
+pub fn lowest_serving(thresholds: [Threshold], available: [Height], share: Share) -> Height? {
+  claim is_lowest_serving(result, thresholds, available, share)
+
+  // Leaving out those who never reached reliable detection can't produce a recommendation.
+  claim if thresholds.count(threshold => threshold is none) * 100
+      > thresholds.size * (100 - share) {
+    result is none
+  }
+
+  needed = quorum(thresholds.size, share)
+  available.filter(height => count_served(thresholds, height) >= needed).min()
+}
