@@ -1,0 +1,95 @@
+const header = "volunteer,material,height_mm,tiles,correct\n"
+
+fn complaint(text: Str) -> Text {
+  _ = read_study(text) catch problem { return problem.message() }
+  "none"
+}
+
+test "trials are tallied by material, volunteer, height and tiles" {
+  study = read_study(
+    header + """
+      Bo,resin,0.4,2,yes
+      Ann,resin,0.40,3,no
+      Ann,resin,0.2,3,1
+      Ann,resin,0.4,3,TRUE
+      Ann,resin,0.4,2,n
+      Bo,paper,1,4,0
+      """
+  )
+  expect study.volunteers == ["Ann", "Bo"]
+  expect study.materials.map(material => material.name) == ["paper", "resin"]
+  expect study.materials[0].series[0] is none
+  expect study.materials[0].series[1] == [Tally { height: 1, tiles: 4, wrong: 1 }]
+  expect study.materials[1].series[0] == [
+    Tally { height: 0.2, tiles: 3, right: 1 },
+    Tally { height: 0.4, tiles: 2, wrong: 1 },
+    Tally { height: 0.4, tiles: 3, right: 1, wrong: 1 },
+  ]
+}
+
+test "a name is the same whatever its case and the spaces around it" {
+  study = read_study(header + "émile,resin,1,2,y\n Émile ,RESIN,1,2,y\n")
+  expect study.volunteers == ["Émile"]
+  expect study.materials.size == 1
+}
+
+test "a spreadsheet's export is read, with its own order of columns" {
+  plain = read_study(header + "Ann,resin,0.5,2,y\n")
+  expect read_study(
+    "\u{feff}Correct;Tiles;Note; Height_mm;Material;Volunteer\r\n"
+      + "y;2;\"tired; cold\";0.5;resin;Ann\r\n;;;;;\r\n"
+  ) == plain
+}
+
+test "a row that can't be understood is refused, by its line" {
+  start = header + "Ann,resin,1,2,y\n"
+  expect complaint(start + " ,resin,1,2,y") == `line 3: volunteer must be a name, but it's " "`
+  expect complaint(start + "Ann,,1,2,y") == `line 3: material must be a name, but it's ""`
+  expect complaint(start + "Ann,resin,0,2,y")
+    == `line 3: height_mm must be a number above 0, such as 0.25, but it's "0"`
+  expect complaint(start + "Ann,resin,1,1,y")
+    == `line 3: tiles must be a whole number, 2 or more, but it's "1"`
+  expect complaint(start + "Ann,resin,1,2,")
+    == `line 3: correct must be yes or no (or y or n, true or false, 1 or 0), but it's ""`
+  expect complaint(start + "Ann,resin,0,5,2,y").starts_with("line 3: ")
+  expect complaint(start + "\"Ann,resin,1,2,y") == "line 3: a quote isn't closed"
+}
+
+test "a file needs every column and a trial" {
+  expect complaint("volunteer,material,height_mm,correct\nAnn,resin,1,y")
+    == "the first line must name a column called tiles"
+  expect complaint(each("", "\n", header)) == "there are no trials"
+}
+
+type Pick = Int where 0 <= it <= 2
+data Row { volunteer: Pick, material: Pick, step: Pick, extra_tiles: Pick, is_right: Bool }
+
+fn file_of(rows: [Row]) -> Text {
+  volunteers = ["ann", "Ann", "Bob"]
+  lines = rows.map(row => {
+    "{volunteers[row.volunteer]},m{row.material},{row.step + 1},{row.extra_tiles + 2},{row.is_right}\n"
+  })
+
+  header + lines.join("")
+}
+
+test "every trial counts once, in whatever order the rows come" (first: Row, rest: List<Row>) {
+  rows = rest + [first]
+  study = read_study(file_of(rows))
+  expect read_study(file_of(rows.reversed())) == study
+
+  var tallies = List<Tally>()
+  for material in study.materials {
+    for tried in material.series {
+      if tried is some(series) { tallies.extend(series) }
+    }
+  }
+
+  expect trial_count(tallies) == rows.size
+  expect tallies.sum(tally => tally.right) == rows.count(row => row.is_right)
+}
+
+test "any text is read or refused, without a panic" (text: Text) {
+  _ = complaint(text)
+  _ = complaint(header + text)
+}
