@@ -1,0 +1,195 @@
+// Fits an S-shaped success curve to one volunteer's trials on one material:
+//
+//     chance of a right answer = guess + (1 - guess - slip) * chance of feeling the line
+//
+// The chance of feeling the line is logistic in the logarithm of its height.
+import ./trials { Series, Tally, Tiles }
+
+// The usual limit in psychophysics. With no limit, failing to feel a line could pass for slipping.
+pub const max_slip = 0.06
+
+// `midpoint` is the logarithm of the height, in millimeters, that's felt half the time. `spread` is
+// on the same scale, and is larger for a shallower curve. `slip` is the chance of a wrong answer
+// when the line is plain to feel.
+pub data Curve { midpoint: F64, spread: F64, slip: F64 }
+
+pub fn guess_rate(tiles: Tiles) -> F64 { 1.0 / F64(tiles) }
+
+pub fn chance_right(guess: F64, slip: F64, felt: F64) -> F64 { guess + (1.0 - guess - slip) * felt }
+
+fn logistic(x: F64) -> F64 { 1.0 / (1.0 + (-x).exp()) }
+
+// The height, in millimeters, at which the line is felt with this chance.
+pub fn Curve.height_felt(self, chance: F64) -> F64 {
+  (@midpoint + @spread * (chance / (1.0 - chance)).ln()).exp()
+}
+
+// A curve's midpoint, spread and slip, on scales where any three numbers make a valid curve.
+type Point = [F64; 3]
+
+fn curve_at(point: Point) -> Curve {
+  Curve { midpoint: point[0], spread: point[1].exp(), slip: max_slip * logistic(point[2]) }
+}
+
+// A few dozen trials often fit a sheer step best, or fit many curves equally well. So a weak normal
+// prior settles what they leave open. It prefers a spread near 0.3, slips near 2%, and a midpoint
+// near the tallest line that was tried, so that a lack of evidence never reads as a keen touch.
+const typical_spread = 0.3
+const typical_slip = 0.02
+const prior_deviations: Point = [1.5, 0.6, 1.5]
+
+// A tally in the form that the search uses.
+data Level { log_height: F64, guess: F64, right: F64, wrong: F64 }
+
+fn level_of(tally: Tally) -> Level {
+  Level {
+    log_height: F64(tally.height).ln(),
+    guess: guess_rate(tally.tiles),
+    right: F64(tally.right),
+    wrong: F64(tally.wrong),
+  }
+}
+
+// What a fit maximizes: the likelihood of the trials, times the prior.
+type Objective { levels: List<Level>, lowest: F64, tallest: F64, prior_center: Point }
+
+fn Objective.new(series: Series) -> Objective {
+  levels = series.map(level_of)
+  tallest = levels[levels.size - 1].log_height
+  Objective {
+    levels: levels.filter(level => level.right + level.wrong > 0.0),
+    lowest: levels[0].log_height,
+    tallest,
+    prior_center: [tallest, typical_spread.ln(), (typical_slip / (max_slip - typical_slip)).ln()],
+  }
+}
+
+// The objective's logarithm. Higher is better.
+fn Objective.score(self, point: Point) -> F64 {
+  curve = curve_at(point)
+  var score = 0.0
+  for i in 0..3 {
+    score -= 0.5 * ((point[i] - @prior_center[i]) / prior_deviations[i]).powi(2)
+  }
+
+  for level in @levels {
+    felt = logistic((level.log_height - curve.midpoint) / curve.spread)
+    chance = chance_right(level.guess, curve.slip, felt)
+    if level.right > 0.0 { score += level.right * chance.ln() }
+    if level.wrong > 0.0 { score += level.wrong * (1.0 - chance).ln() }
+  }
+
+  score
+}
+
+// The step that Fisher scoring proposes: the score's gradient, divided by its expected curvature.
+fn Objective.step(self, point: Point) -> Point {
+  curve = curve_at(point)
+  var gradient = [0.0; 3], curvature = [[0.0; 3]; 3]
+  for i in 0..3 {
+    curvature[i][i] = 1.0 / prior_deviations[i].powi(2)
+    gradient[i] = (@prior_center[i] - point[i]) * curvature[i][i]
+  }
+
+  for level in @levels {
+    distance = (level.log_height - curve.midpoint) / curve.spread
+    felt = logistic(distance)
+    chance = chance_right(level.guess, curve.slip, felt)
+    steepness = (1.0 - level.guess - curve.slip) * felt * (1.0 - felt)
+
+    // How the chance of a right answer changes with each of the point's numbers.
+    slopes = [
+      -steepness / curve.spread,
+      -steepness * distance,
+      -felt * curve.slip * (1.0 - curve.slip / max_slip),
+    ]
+
+    pull = level.right / chance - level.wrong / (1.0 - chance)
+    weight = (level.right + level.wrong) / (chance * (1.0 - chance))
+    for i in 0..3 {
+      gradient[i] += pull * slopes[i]
+      for j in 0..3 { curvature[i][j] += weight * slopes[i] * slopes[j] }
+    }
+  }
+
+  solve(curvature, gradient)
+}
+
+// Gaussian elimination. The prior makes the matrix positive definite, so it needs no pivoting.
+fn solve(take matrix: [[F64; 3]; 3], take values: Point) -> Point {
+  for pivot in 0..3 {
+    for row in pivot + 1..3 {
+      factor = matrix[row][pivot] / matrix[pivot][pivot]
+      for column in pivot..3 { matrix[row][column] -= factor * matrix[pivot][column] }
+      values[row] -= factor * values[pivot]
+    }
+  }
+
+  for row in reverse 0..3 {
+    for column in row + 1..3 { values[row] -= matrix[row][column] * values[column] }
+    values[row] /= matrix[row][row]
+  }
+
+  values
+}
+
+data Candidate { point: Point, score: F64 }
+
+fn Objective.candidate(self, point: Point) -> Candidate {
+  Candidate { point, score: @score(point) }
+}
+
+const max_steps = 200
+const max_halvings = 20
+const negligible_gain = 1e-6
+
+// Takes a step uphill, halving it until it's an improvement. Returns none at a peak.
+fn Objective.improve(self, from: Candidate) -> Candidate? {
+  step = @step(from.point)
+  var length = 1.0
+  for _ in 0..max_halvings {
+    var point = from.point
+    for i in 0..3 { point[i] += length * step[i] }
+    next = @candidate(point)
+    if next.score > from.score { return next }
+    length /= 2.0
+  }
+
+  none
+}
+
+fn Objective.climb(self, start: Candidate) -> Candidate {
+  var best = start
+  for _ in 0..max_steps {
+    next = @improve(best) else break
+    gain = next.score - best.score
+    best = next
+    if gain < negligible_gain { break }
+  }
+
+  best
+}
+
+const scan_steps = 8
+
+// The best curve of this spread among a few whose midpoints span the heights that were tried.
+fn Objective.scan(self, spread: F64) -> Candidate {
+  var best = @candidate([@tallest, spread.ln(), @prior_center[2]])
+  for i in 0..scan_steps {
+    midpoint = @lowest + (@tallest - @lowest) * F64(i) / F64(scan_steps)
+    next = @candidate([midpoint, spread.ln(), @prior_center[2]])
+    if next.score > best.score { best = next }
+  }
+
+  best
+}
+
+// A miss on a tall line may be a slip on a steep curve, or a sign of a shallow one. Each reading
+// can have its own peak, so the search climbs from both.
+fn Objective.peak(self) -> Candidate {
+  steep = @climb(@scan(typical_spread / 2.0))
+  shallow = @climb(@scan(typical_spread * 2.0))
+  if steep.score > shallow.score { steep } else { shallow }
+}
+
+pub fn fit(series: Series) -> Curve { curve_at(Objective(series).peak().point) }

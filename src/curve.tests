@@ -1,0 +1,79 @@
+import random
+import ./height { Height }
+import ./simulated { Person, answers, ladder, series_of }
+
+fn expect_recovered(person: Person, series: Series) {
+  curve = fit(series)
+  expect curve.height_felt(0.5).is_near(person.half_mm, 0.001)
+  expect curve.height_felt(0.9).is_near(person.threshold_mm(), 0.001)
+  expect curve.slip.is_near(person.slip, 0.001)
+}
+
+test "plenty of trials give back the true curve, with any number of tiles" {
+  person = Person { half_mm: each(0.12, 0.3), steepness: each(2.5, 6.0), slip: each(0.005, 0.05) }
+  tiles: Tiles = each(2, 3, 8)
+  expect_recovered(person, series_of(ladder.map(height => person.ideal_tally(height, tiles))))
+}
+
+test "each trial's guessing rate comes from its own tiles" {
+  person = Person { half_mm: 0.25 }
+  tallies = ladder.map(height => person.ideal_tally(height, if height < 0.25 { 2 } else { 6 }))
+  expect_recovered(person, series_of(tallies))
+}
+
+test "the same answers show a keener touch when there are more tiles" {
+  counts: List<(Height, Size, Size)> = [(0.1, 10, 10), (0.2, 14, 6), (0.4, 19, 1), (0.8, 20, 0)]
+  expect fit(answers(6, counts)).height_felt(0.5) < 0.14
+  expect fit(answers(2, counts)).height_felt(0.5) > 0.19
+}
+
+test "a slip on the tallest line barely moves the curve" {
+  lower: List<(Height, Size, Size)> = [(0.1, 5, 15), (0.2, 13, 7), (0.4, 20, 0), (0.8, 20, 0)]
+  careful = fit(answers(4, lower + [(1.6, 20, 0)]))
+  slipped = fit(answers(4, lower + [(1.6, 19, 1)]))
+  expect slipped.slip > careful.slip
+  expect (slipped.height_felt(0.9) / careful.height_felt(0.9)).is_near(1.0, 0.02)
+}
+
+test "one lucky answer on a low line doesn't drag the curve down to it" {
+  expect fit(answers(2, [(0.1, 1, 0), (1, 20, 0)])).height_felt(0.9) > 0.5
+}
+
+// The best score on a fine grid, which no local peak can mislead.
+fn best_on_grid(objective: Objective) -> F64 {
+  var best = -F64.infinity()
+  for midpoint in -35..10 {
+    for spread in -10..3 {
+      for slip in -1..3 {
+        score = objective.score([F64(midpoint) / 10.0, F64(spread) / 4.0, F64(slip)])
+        if score > best { best = score }
+      }
+    }
+  }
+
+  best
+}
+
+test "the search does as well as trying every curve on a grid" {
+  var rng = random.new(1)
+  for _ in 0..300 {
+    person = Person {
+      half_mm: 0.04 * (3.5 * rng.float()).exp(),
+      steepness: 1.0 + 7.0 * rng.float(),
+    }
+
+    objective = Objective(person.session(rng.between(2, 5), rng.between(1, 30), edit rng))
+    expect objective.peak().score >= best_on_grid(objective) - 0.01
+  }
+}
+
+test "any answers at all give a valid curve" (
+  first: (Height, Tiles, u32, u32),
+  rest: List<(Height, Tiles, u32, u32)>,
+) {
+  tallies =
+    (rest + [first]).map(((height, tiles, right, wrong)) => Tally { height, tiles, right, wrong })
+  curve = fit(series_of(tallies.sorted_by(tally => tally.height)))
+  expect curve.midpoint.is_finite() and curve.spread.is_finite() and curve.spread > 0.0
+  expect 0.0 <= curve.slip <= max_slip
+}
