@@ -1,0 +1,74 @@
+import random
+import ./simulated { Person, answers, guesser, ladder, series_of }
+import ./trials { Tiles }
+
+test "the threshold is where the true curve gets to the chosen reliability, rounded up" {
+  person = Person { half_mm: 0.2004 }
+  series = series_of(ladder.map(height => person.ideal_tally(height, 3)))
+  expect find(series, 50).threshold() == 0.201
+  expect find(series, 90).threshold() == 0.376  // 0.2004 * 9 ^ (1 / 3.5) = 0.37544
+}
+
+test "someone who never misses is credited with the lowest line that they tried, and no lower" {
+  expect find(answers(3, [(0.2, 50, 0), (0.4, 50, 0)]), 90).threshold() == 0.2
+}
+
+test "a curve that would get there only above the tallest line isn't extended" {
+  expect find(answers(3, [(0.2, 35, 65), (0.4, 55, 45), (0.6, 80, 20)]), 90)
+    is :not_reached(:too_many_misses)
+}
+
+test "answers that level off below the reliable rate don't pass as slips" {
+  series = answers(2, [(0.1, 50, 50), (0.2, 85, 15), (0.4, 85, 15), (0.8, 85, 15), (1.6, 85, 15)])
+  expect find(series, 90) is :not_reached(:too_many_misses)
+}
+
+test "a short run of right answers could be luck, and fewer tiles need a longer one" {
+  expect find(answers(2, [(0.5, each(1..8), 0)]), 90) is :not_reached(:could_be_luck)
+  expect find(answers(2, [(0.5, 8, 0)]), 90).threshold() == 0.5
+  expect find(answers(4, [(0.5, 3, 0)]), 90) is :not_reached(:could_be_luck)
+  expect find(answers(4, [(0.5, 4, 0)]), 90).threshold() == 0.5
+}
+
+test "misses with one number of tiles count against hits with another at the same height" {
+  series = series_of([
+    Tally { height: 0.5, tiles: 2, right: 5, wrong: 5 },
+    Tally { height: 0.5, tiles: 4, right: 5 },
+  ])
+  expect shortfall_in(series, 0.9) == :too_many_misses
+}
+
+test "rounding up never passes the tallest line" {
+  expect within_tried(0.0622, 0.01, 0.0625) == 0.0625
+  expect within_tried(each(0.0626, 1e300, F64.infinity()), 0.01, 0.0625) is none
+  expect within_tried(0.0, 0.01, 0.0625) == 0.01
+}
+
+test "someone who only guesses is credited in under 1% of sessions" {
+  var rng = random.new(1)
+  tiles: Tiles = each(2, 4)
+  repeats: Size = each(1, 3, 10)
+  reliability: Reliability = each(50, 90)
+  var credited = 0
+  for _ in 0..2000 {
+    if find(guesser.session(tiles, repeats, edit rng), reliability) is :reached(_, _) {
+      credited += 1
+    }
+  }
+
+  expect credited < 20
+}
+
+test "sessions of 70 trials find the true threshold on average" {
+  var rng = random.new(2), ratios = List<F64>()
+  person = Person { half_mm: 0.2, steepness: each(2.5, 3.5, 6.0) }
+  for _ in 0..400 {
+    if find(person.session(3, 10, edit rng), 90) is :reached(height, _) {
+      ratios.push(F64(height) / person.threshold_mm())
+    }
+  }
+
+  ratios.sort_by(ratio => ratio)
+  expect ratios.size >= 360
+  expect 0.85 < ratios[ratios.size / 2] < 1.15
+}
