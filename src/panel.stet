@@ -58,3 +58,10 @@ pub fn lowest_serving(thresholds: [Threshold], available: [Height], share: Share
   needed = quorum(thresholds.size, share)
   available.filter(height => count_served(thresholds, height) >= needed).min()
 }
+
+// The lowest height, available or not, that serves `count` of the thresholds.
+pub fn height_serving(thresholds: [Threshold], count: Int) -> Threshold {
+  require count >= 1
+
+  thresholds.filter_map(threshold => threshold).sorted().get(count - 1)
+}

@@ -24,3 +24,15 @@ test "there's no recommendation if the workshop can't make a line that's tall en
   expect lowest_serving([0.9], workshop, 1) is none
   expect lowest_serving([0.1], [], 1) is none
 }
+
+test "a height serves so many exactly when it's at least the height that they need" (
+  thresholds: List<Threshold>,
+  other: Height,
+) {
+  for count in 1..=thresholds.size + 1 {
+    needed = height_serving(thresholds, count)
+    for height in thresholds.filter_map(threshold => threshold) + [other] {
+      expect is_served(needed, height) == (count_served(thresholds, height) >= count)
+    }
+  }
+}

@@ -1,0 +1,90 @@
+// Judges each material on the whole panel, and ranks them.
+import ./height { Height }
+import ./panel { Share, Threshold }
+import ./threshold { Finding, Reliability }
+import ./trials { Material, Series, Study }
+
+pub type Heights = List<Height> where it.size > 0
+
+pub data Goal { available: Heights, share: Share, reliability: Reliability }
+
+pub data Outcome {
+  material: Material,
+  findings: List<Finding>,  // one for each volunteer in the study
+  height: Height?,          // the lowest available height that serves the share
+  served: Size,             // how many that serves, or the tallest available height if there's none
+  needed: Threshold,        // the height that the share needs, whether or not it can be made
+}
+
+pub fn thresholds_of(findings: [Finding]) -> List<Threshold> {
+  findings.map(finding => finding.threshold())
+}
+
+pub fn Goal.tallest(self) -> Height { @available.max() else panic("there's at least one height") }
+
+pub fn Goal.height_needed(self, thresholds: [Threshold]) -> Threshold {
+  panel.height_serving(thresholds, panel.quorum(thresholds.size, @share))
+}
+
+fn finding_for(tried: Series?, reliability: Reliability) -> Finding {
+  series = tried else return :not_reached(:not_tried)
+  threshold.find(series, reliability)
+}
+
+// The outcome is about every volunteer, and its height is the right one for their thresholds.
+spec fn is_judged(outcome: Outcome, goal: Goal) -> Bool {
+  outcome.findings.size == outcome.material.series.size
+    and panel.is_lowest_serving(
+      outcome.height,
+      outcome.findings.map(finding => finding.threshold()),
+      goal.available,
+      goal.share,
+    )
+}
+
+fn judge(material: Material, goal: Goal) -> Outcome {
+  claim is_judged(result, goal) and identical(result.material, material)
+
+  findings = material.series.map(tried => finding_for(tried, goal.reliability))
+  thresholds = thresholds_of(findings)
+  height = panel.lowest_serving(thresholds, goal.available, goal.share)
+  Outcome {
+    material,
+    findings,
+    height,
+    served: panel.count_served(thresholds, height else goal.tallest()),
+    needed: goal.height_needed(thresholds),
+  }
+}
+
+// Whether `a` is a height, and `b` is a taller one or none.
+pub fn is_lower(a: Height?, b: Height?) -> Bool {
+  a is some(low) and if b is some(high) { low < high } else { true }
+}
+
+// The lower height wins, then the one that serves more people, then the one with more to spare.
+fn Outcome.beats(self, other: Outcome) -> Bool {
+  if @height != other.height { return is_lower(@height, other.height) }
+  if @served != other.served { return @served > other.served }
+  is_lower(@needed, other.needed)
+}
+
+// Returns an outcome for each material, best first. The first one's height is the recommendation.
+pub fn rank(study: Study, goal: Goal) -> List<Outcome> {
+  claim result.size == study.materials.size
+  claim every material in study.materials {
+    any outcome in result { identical(outcome.material, material) }
+  }
+
+  claim every outcome in result {
+    is_judged(outcome, goal) and outcome.findings.size == study.volunteers.size
+  }
+
+  claim every outcome in result {
+    if outcome.height is some(other) { result[0].height is some(best) and best <= other }
+  }
+
+  var outcomes = study.materials.map(material => judge(material, goal))
+  outcomes.sort_with((a, b) => a.beats(b))
+  outcomes
+}
