@@ -1,1 +1,78 @@
-fn main() {}
+// The command line, and all of the program's input and output.
+import cli
+import io
+import system
+import ./analysis { Goal, Heights }
+import ./height
+import ./panel { Share }
+import ./report
+import ./threshold { Reliability }
+import ./trials
+
+// Recommends the lowest raised line that enough volunteers can reliably feel.
+// TRIALS is a CSV file with a row for each trial, or - for standard input.
+// Its columns are volunteer, material, height_mm, tiles and correct.
+data Options {
+  trials: cli.FileOrDash,
+  heights: HeightList,            // what the workshop can make, in mm, as in 0.2,0.3,0.5
+  share: Share = 80,              // how many of the volunteers to serve
+  reliability: Reliability = 90,  // how often each must feel the line
+}
+
+Options is cli.Cli {
+  trials as "TRIALS",
+  heights as "--heights LIST",
+  share as "--share PERCENT",
+  reliability as "--reliability PERCENT"
+}
+
+data HeightList { heights: Heights }
+
+HeightList is Shown {
+  fn text(self) -> Text { @heights.map(each => "{each}").join(",") }
+}
+
+HeightList is FromText {
+  misfit = "must be heights above 0 in mm, with up to six places, as in 0.2,0.3,0.5"
+
+  fn read(text: Str) -> HeightList? {
+    var heights = List<height.Height>()
+    for word in text.split(',') { heights.push(try height.read_exact(word.trim())) }
+    heights.sort()
+    heights.dedup()
+    HeightList { heights: try Heights.of(heights) }
+  }
+}
+
+const bad_trials: u8 = 1
+const cannot_start: u8 = 2
+const output_lost: u8 = 3
+
+fn stop(code: u8, message: Str) -> u8 {
+  io.report(code, "touch-threshold: {system.unquoted_line(message)}")
+}
+
+fn main() -> u8 {
+  options = cli.read<Options>("touch-threshold", reject_repeats: true) catch e {
+    return cli.report(e)
+  }
+
+  bytes = io.reader_or_stdin(options.trials.path()).read_all() catch e {
+    return stop(cannot_start, "{e}")
+  }
+
+  text = bytes.utf8() else return stop(bad_trials, "the trials must be saved as UTF-8 text")
+  study = trials.read_study(text) catch problem { return stop(bad_trials, problem.message()) }
+
+  goal = Goal {
+    available: options.heights.heights,
+    share: options.share,
+    reliability: options.reliability,
+  }
+
+  io.write_stdout(report.write(study, goal, analysis.rank(study, goal))) catch e {
+    return stop(output_lost, "the report is incomplete: {e}")
+  }
+
+  0
+}

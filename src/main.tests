@@ -1,0 +1,115 @@
+// These tests run the real main on a simulated machine.
+import server/scenarios { CommandResult, run_command }
+import ./simulated { header, rows_from, rows_guessing }
+
+fn with_tool(scene: fn()) {
+  rising = "Bob,resin,0.1,4,yes\nBob,resin,0.1,4,no\n".repeat(10) + rows_from("Bob", "resin", 0.4)
+  study = header
+    + rows_from("Ann", "resin", 0.2)
+    + rising
+    + rows_guessing("Cy", "resin")
+    + rows_from("Ann", "paper", 0.5)
+    + "Bob,paper,1,2,yes\n"
+  files: [(Str, [u8])] = [("study.csv", study), ("latin.csv", [0xe9])]
+  scenarios.run(main, autostart: false, files: files, scene)
+}
+
+fn first_line(arguments: Str, input: Str = "") -> Text {
+  result = run_command(arguments, input: input)
+  expect result.exit_code == 0 and result.stderr == ""
+  result.stdout.lines()[0]
+}
+
+const no_recommendation =
+  "Recommendation: none. No height that the workshop can make serves enough volunteers."
+
+test "the whole report" with scenarios {
+  with_tool(() => {
+    expect run_command("study.csv --heights 0.6,0.2,0.40,0.4 --share 60") == CommandResult {
+      stdout: """
+        Recommendation: 0.4 mm in resin. It serves 2 of 3 volunteers.
+
+        The goal is to serve 60% of the volunteers, which takes 2 of 3.
+        Served means feeling the line 90% of the time, apart from guesses and slips.
+        The workshop can make 0.2 mm, 0.4 mm, 0.6 mm.
+
+        Materials, best first
+        resin: 0.4 mm, which serves 2 of 3 volunteers.
+          The goal takes 0.205 mm.
+        paper: none. The tallest height, 0.6 mm, serves 1 of 3 volunteers.
+          Too few volunteers reached reliable detection to meet the goal at any height.
+          Counted as not served because they didn't try it: 1.
+
+        Lowest reliable height for each volunteer in resin
+        Ann: 0.2 mm, the lowest that they tried.
+          20 of 20 right, at 0.2 mm.
+        Bob: 0.205 mm. Feels 0.118 mm half the time, and slips on 1% of trials.
+          30 of 40 right, from 0.1 mm to 0.4 mm.
+        Cy: not served, never reached reliable detection.
+          10 of 20 right, at 1 mm.
+
+        Lowest reliable height for each volunteer in paper
+        Ann: 0.5 mm, the lowest that they tried.
+          20 of 20 right, at 0.5 mm.
+        Bob: not served, too few right answers to rule out luck.
+          1 of 1 right, at 1 mm.
+        Cy: not served, didn't try it.
+
+        """,
+    }
+  })
+}
+
+test "the share, the reliability and the workshop's heights decide the answer" with scenarios {
+  with_tool(() => {
+    expect first_line("study.csv --heights 0.2,0.4 --share 33")
+      == "Recommendation: 0.2 mm in resin. It serves 1 of 3 volunteers."
+    expect first_line("study.csv --heights 0.2,0.4 --share 60 --reliability 50")
+      == "Recommendation: 0.2 mm in resin. It serves 2 of 3 volunteers."
+    expect first_line("study.csv --heights 0.1 --share 33") == no_recommendation
+    expect first_line("study.csv --heights 0.2,0.4,100") == no_recommendation
+  })
+}
+
+test "trials can come from standard input, and a name can't break a line" with scenarios {
+  with_tool(() => {
+    expect first_line("- --heights 1", header + rows_from("Ann", "\"re\nsin\"", 0.5))
+      == "Recommendation: 1 mm in re\u{fffd}sin. It serves 1 of 1 volunteer."
+  })
+}
+
+test "bad trials exit with 1, and print no report" with scenarios {
+  with_tool(() => {
+    expect run_command("- --heights 1", input: header + "Ann,resin,1,1,y") == CommandResult {
+      exit_code: 1,
+      stderr: "touch-threshold: line 2: tiles must be a whole number, 2 or more, but it's \"1\"\n",
+    }
+
+    expect run_command("latin.csv --heights 1") == CommandResult {
+      exit_code: 1,
+      stderr: "touch-threshold: the trials must be saved as UTF-8 text\n",
+    }
+  })
+}
+
+test "a bad command line or a missing file exits with 2" with scenarios {
+  with_tool(() => {
+    for arguments in [
+      "study.csv",
+      "--heights 1",
+      "missing.csv --heights 1",
+      "study.csv --heights 0",
+      "study.csv --heights 0.2,",
+      "study.csv --heights 0.1234567",
+      "study.csv --heights 1 --heights 2",
+      "study.csv --heights 1 --share 0",
+      "study.csv --heights 1 --share 0.8",
+      "study.csv --heights 1 --share 101",
+      "study.csv --heights 1 --reliability 49",
+      "study.csv --heights 1 --reliability 100",
+    ] {
+      result = run_command(arguments)
+      expect result.exit_code == 2 and result.stdout == "" and result.stderr != ""
+    }
+  })
+}
