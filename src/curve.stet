@@ -3,6 +3,7 @@
 //     chance of a right answer = guess + (1 - guess - slip) * chance of feeling the line
 //
 // The chance of feeling the line is logistic in the logarithm of its height.
+import random
 import ./trials { Series, Tally, Tiles }
 
 // The usual limit in psychophysics. With no limit, failing to feel a line could pass for slipping.
@@ -38,6 +39,20 @@ const typical_spread = 0.3
 const typical_slip = 0.02
 const prior_deviations: Point = [1.5, 0.6, 1.5]
 
+// How far the prior's center is moved from those values, in its own deviations.
+pub data Prior { shift: [F64; 3] = [0.0; 3] }
+
+// Another center that's as plausible as the usual one.
+pub fn Prior.draw(edit rng: random.Rng) -> Prior {
+  Prior { shift: [rng.normal(), rng.normal(), rng.normal()] }
+}
+
+fn Prior.center(self, tallest: F64) -> Point {
+  var center = [tallest, typical_spread.ln(), (typical_slip / (max_slip - typical_slip)).ln()]
+  for i in 0..3 { center[i] += @shift[i] * prior_deviations[i] }
+  center
+}
+
 // A tally in the form that the search uses.
 data Level { log_height: F64, guess: F64, right: F64, wrong: F64 }
 
@@ -53,14 +68,14 @@ fn level_of(tally: Tally) -> Level {
 // What a fit maximizes: the likelihood of the trials, times the prior.
 type Objective { levels: List<Level>, lowest: F64, tallest: F64, prior_center: Point }
 
-fn Objective.new(series: Series) -> Objective {
+fn Objective.new(series: Series, prior: Prior) -> Objective {
   levels = series.map(level_of)
   tallest = levels[levels.size - 1].log_height
   Objective {
     levels: levels.filter(level => level.right + level.wrong > 0.0),
     lowest: levels[0].log_height,
     tallest,
-    prior_center: [tallest, typical_spread.ln(), (typical_slip / (max_slip - typical_slip)).ln()],
+    prior_center: prior.center(tallest),
   }
 }
 
@@ -192,4 +207,6 @@ fn Objective.peak(self) -> Candidate {
   if steep.score > shallow.score { steep } else { shallow }
 }
 
-pub fn fit(series: Series) -> Curve { curve_at(Objective(series).peak().point) }
+pub fn fit(series: Series, prior: Prior = Prior {}) -> Curve {
+  curve_at(Objective(series, prior).peak().point)
+}

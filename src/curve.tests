@@ -62,7 +62,7 @@ test "the search does as well as trying every curve on a grid" {
       steepness: 1.0 + 7.0 * rng.float(),
     }
 
-    objective = Objective(person.session(rng.between(2, 5), rng.between(1, 30), edit rng))
+    objective = Objective(person.session(rng.between(2, 5), rng.between(1, 30), edit rng), Prior {})
     expect objective.peak().score >= best_on_grid(objective) - 0.01
   }
 }

@@ -1,5 +1,5 @@
 // Turns one volunteer's trials on one material into the lowest height that they feel reliably.
-import ./curve { Curve }
+import ./curve { Curve, Prior }
 import ./height { Height, Millimeters }
 import ./panel { Threshold }
 import ./trials { Series, Tally }
@@ -63,7 +63,7 @@ fn within_tried(fitted_mm: F64, lowest: Height, tallest: Height) -> Threshold {
   Height.of(min(max(rounded, lowest), tallest))
 }
 
-pub fn find(series: Series, reliability: Reliability) -> Finding {
+pub fn find(series: Series, reliability: Reliability, prior: Prior = Prior {}) -> Finding {
   claim if result is :reached(height, _) {
     series.any(tally => tally.height <= height) and series.any(tally => tally.height >= height)
   }
@@ -71,7 +71,7 @@ pub fn find(series: Series, reliability: Reliability) -> Finding {
   felt = F64(reliability) / 100.0
   if shortfall_in(series, felt) is some(shortfall) { return :not_reached(shortfall) }
 
-  fitted = curve.fit(series)
+  fitted = curve.fit(series, prior)
   height = within_tried(fitted.height_felt(felt), series[0].height, series[series.size - 1].height)
     else return :not_reached(:too_many_misses)
   :reached(height, fitted)
