@@ -1,0 +1,49 @@
+// Repeats a material's judgment on each resample of its volunteers' trials.
+import ./analysis { Goal, Outcome }
+import ./bootstrap { Plan, Range }
+import ./height { Height }
+import ./panel { Share, Threshold }
+
+// A height is called safe if it meets the goal in this percentage of the resamples.
+pub const safe_percent: Share = 95
+
+pub data Uncertainty {
+  ranges: List<Range>,      // for each volunteer's threshold
+  needed: List<Threshold>,  // the height that the share needs, in each resample
+}
+
+pub fn measure(volunteers: [Text], outcome: Outcome, goal: Goal, plan: Plan) -> Uncertainty {
+  material = outcome.material
+  by_volunteer = List.filled_by(volunteers.size, i => {
+    series = material.series[i] else return List<Threshold>.filled(plan.resamples, none)
+    bootstrap.thresholds(series, "{material.name}\n{volunteers[i]}", goal.reliability, plan)
+  })
+
+  Uncertainty {
+    ranges: by_volunteer.map(resampled => bootstrap.range_of(resampled)),
+    needed: List.filled_by(plan.resamples, index => {
+      goal.height_needed(by_volunteer.map(resampled => resampled[index]))
+    }),
+  }
+}
+
+// These percentages round down, so that 100 means every resample.
+pub fn Uncertainty.percent_meeting_goal(self, height: Height) -> Int {
+  panel.count_served(@needed, height) * 100 / @needed.size
+}
+
+pub fn Uncertainty.percent_needing_less(self, other: Uncertainty) -> Int {
+  var count = 0
+  for i, needed in @needed {
+    if analysis.is_lower(needed, other.needed[i]) { count += 1 }
+  }
+
+  count * 100 / @needed.size
+}
+
+// The lowest available height that meets the goal in nearly every resample.
+pub fn Uncertainty.safe_height(self, goal: Goal) -> Height? {
+  claim panel.is_lowest_serving(result, @needed, goal.available, safe_percent)
+
+  panel.lowest_serving(@needed, goal.available, safe_percent)
+}

@@ -1,0 +1,44 @@
+import ./simulated { header, rows_from }
+import ./trials
+
+fn goal_of(share: Share) -> Goal { Goal { available: [0.2, 0.4, 0.6], share, reliability: 90 } }
+
+fn measured(rows: [Text], share: Share) -> Uncertainty {
+  study = trials.read_study(header + rows.join(""))
+  best = analysis.rank(study, goal_of(share))[0]
+  measure(study.volunteers, best, goal_of(share), Plan { resamples: 100, seed: 1 })
+}
+
+const borderline = "Bob,a,0.4,3,yes\n".repeat(18) + "Bob,a,0.4,3,no\n".repeat(2)
+
+test "clear trials meet the goal in every resample" {
+  uncertainty = measured([rows_from("Ann", "a", 0.1), rows_from("Bob", "a", 0.3)], 100)
+  expect uncertainty.percent_meeting_goal(0.2) == 0
+  expect uncertainty.percent_meeting_goal(0.4) == 100
+  expect uncertainty.safe_height(goal_of(100)) == 0.4
+}
+
+test "a borderline volunteer makes the result shaky only if the share depends on them" {
+  rows = [rows_from("Ann", "a", 0.1), borderline]
+  expect 20 < measured(rows, 100).percent_meeting_goal(0.4) < 80
+  expect measured(rows, 100).safe_height(goal_of(100)) is none
+  expect measured(rows, 50).percent_meeting_goal(0.2) == 100
+}
+
+test "a volunteer who didn't try the material is unserved in every resample" {
+  uncertainty = measured([rows_from("Ann", "a", 0.1), rows_from("Bob", "b", 0.3)], 100)
+  expect uncertainty.needed.all(needed => needed is none)
+}
+
+test "a volunteer's range doesn't depend on who else took part" {
+  rising = "Bob,a,0.1,4,yes\nBob,a,0.1,4,no\n".repeat(10) + rows_from("Bob", "a", 0.8)
+  expect measured([rising], 50).ranges[0]
+    == measured([rows_from("Ann", "a", 0.1), rising], 50).ranges[1]
+}
+
+test "materials are compared resample by resample, and a tie counts for neither" {
+  a = Uncertainty { ranges: [], needed: [0.1, 0.2, 0.3, 0.4, none, none] }
+  b = Uncertainty { ranges: [], needed: [0.2, 0.2, 0.4, none, none, 0.1] }
+  expect a.percent_needing_less(b) == 50
+  expect b.percent_needing_less(a) == 16
+}
