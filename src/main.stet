@@ -3,11 +3,13 @@ import cli
 import io
 import system
 import ./analysis { Goal, Heights }
+import ./bootstrap { Plan, Resamples }
 import ./height
 import ./panel { Share }
 import ./report
 import ./threshold { Reliability }
-import ./trials
+import ./trials { Study }
+import ./uncertainty
 
 // Recommends the lowest raised line that enough volunteers can reliably feel.
 // TRIALS is a CSV file with a row for each trial, or - for standard input.
@@ -17,6 +19,8 @@ data Options {
   heights: HeightList,            // what the workshop can make, in mm, as in 0.2,0.3,0.5
   share: Share = 80,              // how many of the volunteers to serve
   reliability: Reliability = 90,  // how often each must feel the line
+  resamples: Resamples = 1000,    // how many times to resample the trials
+  seed: Int = 1,                  // chooses the resamples
 }
 
 Options is cli.Cli {
@@ -52,6 +56,15 @@ fn stop(code: u8, message: Str) -> u8 {
   io.report(code, "touch-threshold: {system.unquoted_line(message)}")
 }
 
+fn estimate(study: Study, goal: Goal, plan: Plan) -> Text {
+  sections = analysis.rank(study, goal).map(outcome => report.Section {
+    outcome,
+    uncertainty: uncertainty.measure(study.volunteers, outcome, goal, plan),
+  })
+
+  report.write(study, goal, plan, sections)
+}
+
 fn main() -> u8 {
   options = cli.read<Options>("touch-threshold", reject_repeats: true) catch e {
     return cli.report(e)
@@ -70,7 +83,8 @@ fn main() -> u8 {
     reliability: options.reliability,
   }
 
-  io.write_stdout(report.write(study, goal, analysis.rank(study, goal))) catch e {
+  plan = Plan { resamples: options.resamples, seed: options.seed }
+  io.write_stdout(estimate(study, goal, plan)) catch e {
     return stop(output_lost, "the report is incomplete: {e}")
   }
 

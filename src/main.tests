@@ -28,31 +28,35 @@ test "the whole report" with scenarios {
     expect run_command("study.csv --heights 0.6,0.2,0.40,0.4 --share 60") == CommandResult {
       stdout: """
         Recommendation: 0.4 mm in resin. It serves 2 of 3 volunteers.
+        That meets the goal in 99% of resamples.
 
         The goal is to serve 60% of the volunteers, which takes 2 of 3.
         Served means feeling the line 90% of the time, apart from guesses and slips.
         The workshop can make 0.2 mm, 0.4 mm, 0.6 mm.
+        A range is the middle 90% of 1000 resamples of the trials, with seed 1.
 
         Materials, best first
         resin: 0.4 mm, which serves 2 of 3 volunteers.
-          The goal takes 0.205 mm.
+          That meets the goal in 99% of resamples.
+          The goal takes 0.205 mm. Range 0.2 mm to 0.293 mm.
         paper: none. The tallest height, 0.6 mm, serves 1 of 3 volunteers.
-          Too few volunteers reached reliable detection to meet the goal at any height.
+          Too few reached reliable detection for any height to do. Not reached in nearly all resamples.
           Counted as not served because they didn't try it: 1.
+          Takes a taller line than resin in 99% of resamples, and a lower one in 0%.
 
         Lowest reliable height for each volunteer in resin
         Ann: 0.2 mm, the lowest that they tried.
-          20 of 20 right, at 0.2 mm.
+          Range 0.2 mm to 0.2 mm. 20 of 20 right, at 0.2 mm.
         Bob: 0.205 mm. Feels 0.118 mm half the time, and slips on 1% of trials.
-          30 of 40 right, from 0.1 mm to 0.4 mm.
+          Range 0.137 mm to 0.293 mm. 30 of 40 right, from 0.1 mm to 0.4 mm.
         Cy: not served, never reached reliable detection.
-          10 of 20 right, at 1 mm.
+          Not reached in nearly all resamples. 10 of 20 right, at 1 mm.
 
         Lowest reliable height for each volunteer in paper
         Ann: 0.5 mm, the lowest that they tried.
-          20 of 20 right, at 0.5 mm.
+          Range 0.5 mm to 0.5 mm. 20 of 20 right, at 0.5 mm.
         Bob: not served, too few right answers to rule out luck.
-          1 of 1 right, at 1 mm.
+          Not reached in nearly all resamples. 1 of 1 right, at 1 mm.
         Cy: not served, didn't try it.
 
         """,
@@ -68,6 +72,25 @@ test "the share, the reliability and the workshop's heights decide the answer" w
       == "Recommendation: 0.2 mm in resin. It serves 2 of 3 volunteers."
     expect first_line("study.csv --heights 0.1 --share 33") == no_recommendation
     expect first_line("study.csv --heights 0.2,0.4,100") == no_recommendation
+  })
+}
+
+test "a shaky recommendation names a safer height, or says that there's none" with scenarios {
+  with_tool(() => {
+    with_taller = run_command("study.csv --heights 0.21,0.4 --share 60").stdout.lines()
+    expect with_taller[0] == "Recommendation: 0.21 mm in resin. It serves 2 of 3 volunteers."
+    expect with_taller[1].ends_with("% of resamples. To get to 95%, use 0.4 mm.")
+
+    without = run_command("study.csv --heights 0.21 --share 60").stdout.lines()
+    expect without[1].ends_with("No available height in this material gets to 95%.")
+  })
+}
+
+test "the resamples never change the recommendation" with scenarios {
+  with_tool(() => {
+    seed = each(Int.min_value(), 0, 7)
+    expect first_line("study.csv --heights 0.21,0.4 --share 60 --resamples 20 --seed={seed}")
+      == "Recommendation: 0.21 mm in resin. It serves 2 of 3 volunteers."
   })
 }
 
@@ -107,6 +130,8 @@ test "a bad command line or a missing file exits with 2" with scenarios {
       "study.csv --heights 1 --share 101",
       "study.csv --heights 1 --reliability 49",
       "study.csv --heights 1 --reliability 100",
+      "study.csv --heights 1 --resamples 19",
+      "study.csv --heights 1 --resamples 1000001",
     ] {
       result = run_command(arguments)
       expect result.exit_code == 2 and result.stdout == "" and result.stderr != ""

@@ -2,13 +2,18 @@
 // and each line is whole sentences, with no columns or symbols to keep track of.
 import printf
 import ./analysis { Goal, Outcome }
+import ./bootstrap { Plan, Range }
 import ./height { Height, with_unit }
 import ./panel
 import ./threshold { Finding, Shortfall }
 import ./trials { Series, Study }
+import ./uncertainty { Uncertainty }
+
+// All that's known of one material.
+pub data Section { outcome: Outcome, uncertainty: Uncertainty }
 
 // Names come from the file, and mustn't be able to add lines or control the terminal.
-fn safe(name: Str) -> Text { printf.replace_control_chars(name) }
+fn printable(name: Str) -> Text { printf.replace_control_chars(name) }
 
 fn serves(outcome: Outcome) -> Text {
   "serves {outcome.served} of {outcome.findings.size.with_noun("volunteer", "volunteers")}"
@@ -18,36 +23,52 @@ fn recommendation(best: Outcome) -> Text {
   height = best.height
     else return "Recommendation: none. No height that the workshop can make serves enough volunteers."
 
-  "Recommendation: {with_unit(height)} in {safe(best.material.name)}. It {serves(best)}."
+  "Recommendation: {with_unit(height)} in {printable(best.material.name)}. It {serves(best)}."
 }
 
-fn goal_lines(goal: Goal, panel_size: Size) -> List<Text> {
+fn describe_confidence(height: Height, resampled: Uncertainty, goal: Goal) -> Text {
+  held = "That meets the goal in {resampled.percent_meeting_goal(height)}% of resamples."
+  wanted = "{uncertainty.safe_percent}%"
+  safe = resampled.safe_height(goal)
+    else return "{held} No available height in this material gets to {wanted}."
+
+  if safe <= height { held } else { "{held} To get to {wanted}, use {with_unit(safe)}." }
+}
+
+fn describe_range(range: Range) -> Text {
+  low = range.low else return "Not reached in nearly all resamples."
+  high = range.high else return "Range {with_unit(low)} to not reached."
+  "Range {with_unit(low)} to {with_unit(high)}."
+}
+
+fn setting_lines(goal: Goal, plan: Plan, panel_size: Size) -> List<Text> {
   quorum = panel.quorum(panel_size, goal.share)
   [
     "The goal is to serve {goal.share}% of the volunteers, which takes {quorum} of {panel_size}.",
     "Served means feeling the line {goal.reliability}% of the time, apart from guesses and slips.",
     "The workshop can make {goal.available.map(with_unit).join(", ")}.",
+    "A range is the middle 90% of {plan.resamples} resamples of the trials, with seed {plan.seed}.",
   ]
 }
 
-fn material_lines(outcome: Outcome, goal: Goal) -> List<Text> {
-  name = safe(outcome.material.name)
+fn material_lines(section: Section, goal: Goal) -> List<Text> {
+  outcome = section.outcome
+  name = printable(outcome.material.name)
   var lines = List<Text>()
-  lines.push(
-    if outcome.height is some(height) {
-      "{name}: {with_unit(height)}, which {serves(outcome)}."
-    } else {
-      "{name}: none. The tallest height, {with_unit(goal.tallest())}, {serves(outcome)}."
-    }
-  )
+  if outcome.height is some(height) {
+    lines.push("{name}: {with_unit(height)}, which {serves(outcome)}.")
+    lines.push("  {describe_confidence(height, section.uncertainty, goal)}")
+  } else {
+    lines.push("{name}: none. The tallest height, {with_unit(goal.tallest())}, {serves(outcome)}.")
+  }
 
-  lines.push(
-    if outcome.needed is some(needed) {
-      "  The goal takes {with_unit(needed)}."
-    } else {
-      "  Too few volunteers reached reliable detection to meet the goal at any height."
-    }
-  )
+  need = if outcome.needed is some(needed) {
+    "The goal takes {with_unit(needed)}."
+  } else {
+    "Too few reached reliable detection for any height to do."
+  }
+
+  lines.push("  {need} {describe_range(bootstrap.range_of(section.uncertainty.needed))}")
 
   untried = outcome.material.series.count(series => series is none)
   if untried > 0 {
@@ -55,6 +76,13 @@ fn material_lines(outcome: Outcome, goal: Goal) -> List<Text> {
   }
 
   lines
+}
+
+fn comparison(section: Section, best: Section) -> Text {
+  lower = section.uncertainty.percent_needing_less(best.uncertainty)
+  taller = best.uncertainty.percent_needing_less(section.uncertainty)
+  "Takes a taller line than {printable(best.outcome.material.name)} in {taller}% of resamples, "
+    + "and a lower one in {lower}%."
 }
 
 table explain(shortfall: Shortfall) -> Str {
@@ -87,29 +115,42 @@ fn describe_finding(finding: Finding, tried: Series?) -> Text {
   }
 }
 
-fn volunteer_lines(volunteers: [Text], outcome: Outcome) -> List<Text> {
+fn volunteer_lines(volunteers: [Text], section: Section) -> List<Text> {
   var lines = List<Text>()
   for i, name in volunteers {
-    tried = outcome.material.series[i]
-    lines.push("{safe(name)}: {describe_finding(outcome.findings[i], tried)}")
-    if tried is some(series) { lines.push("  {describe_trials(series)}") }
+    tried = section.outcome.material.series[i]
+    lines.push("{printable(name)}: {describe_finding(section.outcome.findings[i], tried)}")
+    if tried is some(series) {
+      lines.push("  {describe_range(section.uncertainty.ranges[i])} {describe_trials(series)}")
+    }
   }
 
   lines
 }
 
-// `outcomes` is best first.
-pub fn write(study: Study, goal: Goal, outcomes: [Outcome]) -> Text {
-  require outcomes.size > 0
+// `sections` is best first.
+pub fn write(study: Study, goal: Goal, plan: Plan, sections: [Section]) -> Text {
+  require sections.size > 0
 
-  var lines: List<Text> = [recommendation(outcomes[0]), ""]
-  lines.append(goal_lines(goal, study.volunteers.size))
+  best = sections[0]
+  var lines: List<Text> = [recommendation(best.outcome)]
+  if best.outcome.height is some(height) {
+    lines.push(describe_confidence(height, best.uncertainty, goal))
+  }
+
+  lines.push("")
+  lines.append(setting_lines(goal, plan, study.volunteers.size))
+
   lines.extend(["", "Materials, best first"])
-  for outcome in outcomes { lines.append(material_lines(outcome, goal)) }
+  for place, section in sections {
+    lines.append(material_lines(section, goal))
+    if place > 0 { lines.push("  {comparison(section, best)}") }
+  }
 
-  for outcome in outcomes {
-    lines.extend(["", "Lowest reliable height for each volunteer in {safe(outcome.material.name)}"])
-    lines.append(volunteer_lines(study.volunteers, outcome))
+  for section in sections {
+    name = printable(section.outcome.material.name)
+    lines.extend(["", "Lowest reliable height for each volunteer in {name}"])
+    lines.append(volunteer_lines(study.volunteers, section))
   }
 
   lines.join("\n") + "\n"
