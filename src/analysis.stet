@@ -31,9 +31,17 @@ fn finding_for(tried: Series?, reliability: Reliability) -> Finding {
   threshold.find(series, reliability)
 }
 
+// Only someone who tried the material has a threshold, and it's among the heights that they tried.
+spec fn is_supported(finding: Finding, tried: Series?) -> Bool {
+  :reached(height, _) = finding else return true
+  series = tried else return false
+  series.any(tally => tally.height <= height) and series.any(tally => tally.height >= height)
+}
+
 // The outcome is about every volunteer, and its height is the right one for their thresholds.
 spec fn is_judged(outcome: Outcome, goal: Goal) -> Bool {
   outcome.findings.size == outcome.material.series.size
+    and every i, finding in outcome.findings { is_supported(finding, outcome.material.series[i]) }
     and panel.is_lowest_serving(
       outcome.height,
       outcome.findings.map(finding => finding.threshold()),
