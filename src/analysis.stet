@@ -1,6 +1,6 @@
 // Judges each material on the whole panel, and ranks them.
 import ./height { Height }
-import ./panel { Share, Threshold }
+import ./panel { Share, Threshold, is_lower }
 import ./threshold { Finding, Reliability }
 import ./trials { Material, Series, Study }
 
@@ -63,11 +63,6 @@ fn judge(material: Material, goal: Goal) -> Outcome {
     served: panel.count_served(thresholds, height else goal.tallest()),
     needed: goal.height_needed(thresholds),
   }
-}
-
-// Whether `a` is a height, and `b` is a taller one or none.
-pub fn is_lower(a: Height?, b: Height?) -> Bool {
-  a is some(low) and if b is some(high) { low < high } else { true }
 }
 
 // The lower height wins, then the one that serves more people, then the one with more to spare.

@@ -55,6 +55,10 @@ pub fn thresholds(
 // The middle 90% of the resamples. An end is none if it falls among those with no threshold.
 pub data Range { low: Threshold, high: Threshold }
 
+pub fn Range.has(self, estimate: Threshold) -> Bool {
+  not panel.is_lower(estimate, @low) and not panel.is_lower(@high, estimate)
+}
+
 pub fn range_of(resampled: [Threshold]) -> Range {
   left_out = resampled.size / 20
   Range {

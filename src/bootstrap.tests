@@ -42,6 +42,12 @@ test "a range leaves out 5% at each end, and resamples with no threshold count a
   expect range_of(hundred(5)) == Range { low: none, high: none }
 }
 
+test "a range includes its ends" {
+  expect Range { low: 1, high: 2 }.has(each<Threshold>(1, 2))
+  expect not Range { low: 1, high: 2 }.has(each<Threshold>(0.9, 2.1, none))
+  expect Range { low: 1, high: none }.has(none)
+}
+
 test "the range holds the true threshold in at least 80% of sessions" {
   var rng = random.new(3), held = 0
   person = Person { half_mm: 0.2, steepness: each(2.5, 3.5, 6.0) }

@@ -14,6 +14,11 @@ pub fn is_served(threshold: Threshold, height: Height) -> Bool {
   threshold is some(lowest) and lowest <= height
 }
 
+// Whether `a` is a height, and `b` is a taller one or none.
+pub fn is_lower(a: Height?, b: Height?) -> Bool {
+  a is some(low) and if b is some(high) { low < high } else { true }
+}
+
 pub fn count_served(thresholds: [Threshold], height: Height) -> Size {
   thresholds.count(threshold => is_served(threshold, height))
 }

@@ -68,7 +68,13 @@ fn material_lines(section: Section, goal: Goal) -> List<Text> {
     "Too few reached reliable detection for any height to do."
   }
 
-  lines.push("  {need} {describe_range(bootstrap.range_of(section.uncertainty.needed))}")
+  range = bootstrap.range_of(section.uncertainty.needed)
+  lines.push("  {need} {describe_range(range)}")
+  if not range.has(outcome.needed) {
+    lines.push(
+      "  The range misses the estimate, as resampling spreads the volunteers further apart."
+    )
+  }
 
   untried = outcome.material.series.count(series => series is none)
   if untried > 0 {

@@ -35,7 +35,7 @@ pub fn Uncertainty.percent_meeting_goal(self, height: Height) -> Int {
 pub fn Uncertainty.percent_needing_less(self, other: Uncertainty) -> Int {
   var count = 0
   for i, needed in @needed {
-    if analysis.is_lower(needed, other.needed[i]) { count += 1 }
+    if panel.is_lower(needed, other.needed[i]) { count += 1 }
   }
 
   count * 100 / @needed.size
