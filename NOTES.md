@@ -23,3 +23,19 @@
    detection only at a height above all that they tried.
 6. Every trial counts once. A row that can't be understood stops the run, and is never skipped.
 7. The same trials and options give the same report, in whatever order the rows come.
+
+## Other rules
+- Materials with the same height are ranked by how many volunteers it serves, then by the exact
+  height that the share needs, and then by name. Those with no height come last, ranked in the same
+  way at the tallest available height.
+- A line that's taller than someone's threshold serves them, even if it's taller than any they tried.
+- A fitted threshold is rounded up to 0.001 mm, but never past the tallest line that was tried.
+- Heights in the file are rounded to six places, and must then be above 0, so a trial with no line is
+  refused. The workshop's heights are never rounded: one with more than six places is refused.
+- Names and column headings ignore case and the spaces around them. The report uses the spelling
+  that sorts first.
+- `correct` is yes or no, y or n, true or false, or 1 or 0. Empty rows are ignored.
+- Cells may be separated by commas, semicolons, tabs or bars. The decimal mark is always a point.
+- A percentage of resamples is rounded down, so 100% means all of them.
+- The safer height is looked for only in the same material.
+- An option that's given twice is refused.

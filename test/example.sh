@@ -1,0 +1,23 @@
+#!/bin/sh
+# Runs the README's example on the built program.
+set -eu
+trials=$(dirname "$0")/../examples/trials.csv
+
+run() { "$PROGRAM" "$1" --heights 0.2,0.3,0.4,0.5,0.6,0.8 --share 70; }
+
+run "$trials" > report
+head -n 2 report > answer
+diff - answer <<'END'
+Recommendation: 0.4 mm in resin. It serves 5 of 7 volunteers.
+That meets the goal in 64% of resamples. To get to 95%, use 0.8 mm.
+END
+
+# The same rows in another order give the same report.
+{ head -n 1 "$trials"; tail -n +2 "$trials" | sort -r; } | run - | diff report -
+
+# A report that can't be written is a failure.
+if [ -c /dev/full ]; then
+  code=0
+  run "$trials" > /dev/full 2> error || code=$?
+  [ "$code" = 3 ]
+fi
