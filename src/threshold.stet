@@ -18,6 +18,7 @@ pub type Finding = reached(Height, Curve) | not_reached(Shortfall)
 
 pub fn Finding.threshold(self) -> Threshold {
   claim (result is none) == (self is :not_reached(_))
+  claim if self is :reached(height, _) { result == height }
 
   match self {
     :reached(height, _) => height
