@@ -1,4 +1,5 @@
 // Judges each material on the whole panel, and ranks them.
+import parallel
 import ./height { Height }
 import ./panel { Share, Threshold, is_lower }
 import ./threshold { Finding, Reliability }
@@ -53,7 +54,10 @@ spec fn is_judged(outcome: Outcome, goal: Goal) -> Bool {
 fn judge(material: Material, goal: Goal) -> Outcome {
   claim is_judged(result, goal) and identical(result.material, material)
 
-  findings = material.series.map(tried => finding_for(tried, goal.reliability))
+  findings = parallel.filled_by(material.series.size, i => {
+    finding_for(material.series[i], goal.reliability)
+  })
+
   thresholds = thresholds_of(findings)
   height = panel.lowest_serving(thresholds, goal.available, goal.share)
   Outcome {

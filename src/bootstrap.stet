@@ -48,7 +48,7 @@ pub fn thresholds(
 
     // If every resample leaned on the same prior, they'd agree on whatever the trials leave open,
     // and the fewer the trials, the more falsely sure the range would be.
-    threshold.find(drawn, reliability, Prior.draw(edit rng)).threshold()
+    threshold.find(drawn, reliability, Prior.draw(edit rng), :quick).threshold()
   })
 }
 

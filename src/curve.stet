@@ -173,9 +173,19 @@ fn Objective.improve(self, from: Candidate) -> Candidate? {
   none
 }
 
-fn Objective.climb(self, start: Candidate) -> Candidate {
+// Whether a climb is just below a peak that was already found, and so would end there too.
+fn Candidate.leads_to(self, peak: Candidate) -> Bool {
+  near = 0.3
+  @score <= peak.score
+    and (@point[1] - peak.point[1]).abs() < near
+    and (@point[0] - peak.point[0]).abs() < near * peak.point[1].exp()
+}
+
+// Returns the peak above `start`, or none if it's one of those that are `known`.
+fn Objective.climb(self, start: Candidate, known: [Candidate] = []) -> Candidate? {
   var best = start
   for _ in 0..max_steps {
+    if known.any(peak => best.leads_to(peak)) { return none }
     next = @improve(best) else break
     gain = next.score - best.score
     best = next
@@ -185,28 +195,67 @@ fn Objective.climb(self, start: Candidate) -> Candidate {
   best
 }
 
-const scan_steps = 8
+// How far apart a scan's midpoints are, and how far it goes past the heights tried, in spreads.
+const scan_stride = 3.0
+const max_scan_steps = 100
 
-// The best curve of this spread among a few whose midpoints span the heights that were tried.
-fn Objective.scan(self, spread: F64) -> Candidate {
-  var best = @candidate([@tallest, spread.ln(), @prior_center[2]])
-  for i in 0..scan_steps {
-    midpoint = @lowest + (@tallest - @lowest) * F64(i) / F64(scan_steps)
-    next = @candidate([midpoint, spread.ln(), @prior_center[2]])
-    if next.score > best.score { best = next }
+// Curves whose spread is `factor` times the prior's, and whose midpoints run from below the heights
+// that were tried to above them.
+fn Objective.scan(self, factor: F64) -> List<Candidate> {
+  log_spread = @prior_center[1] + factor.ln()
+  stride = scan_stride * log_spread.exp()
+  (first, last) = (@lowest - stride, @tallest + stride)
+  steps = ((last - first) / stride).ceil().to_int_clamped(1, max_scan_steps)
+  List.filled_by(steps + 1, i => {
+    @candidate([first + (last - first) * F64(i) / F64(steps), log_spread, @prior_center[2]])
+  })
+}
+
+fn better_than_neighbors(scan: [Candidate]) -> List<Candidate> {
+  var kept = List<Candidate>()
+  for i, candidate in scan {
+    if i > 0 and scan[i - 1].score > candidate.score { continue }
+    if i + 1 < scan.size and scan[i + 1].score >= candidate.score { continue }
+    kept.push(candidate)
   }
 
-  best
+  kept
 }
 
-// A miss on a tall line may be a slip on a steep curve, or a sign of a shallow one. Each reading
-// can have its own peak, so the search climbs from both.
-fn Objective.peak(self) -> Candidate {
-  steep = @climb(@scan(typical_spread / 2.0))
-  shallow = @climb(@scan(typical_spread * 2.0))
-  if steep.score > shallow.score { steep } else { shallow }
+// The recommendation rests on one fit for each series, which can afford to be thorough. Each of its
+// resamples needs a fit too, and a rare lower peak among those hardly moves a range.
+pub type Search = thorough | quick
+
+// A miss on a tall line may be a slip on a steep curve, or a sign of a shallow one, and right
+// answers on low lines may be touch or luck. Each reading can have its own peak, and the start that
+// scores best needn't lead to the highest.
+fn Objective.starts(self, search: Search) -> List<Candidate> {
+  var starts = match search {
+    :thorough => [0.16, 0.4, 1.0, 2.5].flat_map(factor => @scan(factor))
+    :quick => [0.4, 2.5].flat_map(factor => better_than_neighbors(@scan(factor)))
+  }
+
+  // If every right answer was luck, there's a peak at the prior's center, which a resample can move
+  // far above the scans.
+  if @prior_center[0] > @tallest { starts.push(@candidate(@prior_center)) }
+
+  starts
 }
 
-pub fn fit(series: Series, prior: Prior = Prior {}) -> Curve {
-  curve_at(Objective(series, prior).peak().point)
+fn Objective.peak(self, search: Search = :thorough) -> Candidate {
+  var peaks = List<Candidate>()
+  for start in @starts(search) {
+    climbed = match search {
+      :thorough => @climb(start)
+      :quick => @climb(start, known: peaks)
+    }
+
+    if climbed is some(peak) { peaks.push(peak) }
+  }
+
+  peaks.max_by(peak => peak.score) else panic("the first climb always finds a peak")
+}
+
+pub fn fit(series: Series, prior: Prior = Prior {}, search: Search = :thorough) -> Curve {
+  curve_at(Objective(series, prior).peak(search).point)
 }

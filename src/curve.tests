@@ -54,17 +54,96 @@ fn best_on_grid(objective: Objective) -> F64 {
   best
 }
 
+fn draw_person(edit rng: random.Rng) -> Person {
+  Person { half_mm: 0.04 * (3.5 * rng.float()).exp(), steepness: 1.0 + 7.0 * rng.float() }
+}
+
 test "the search does as well as trying every curve on a grid" {
   var rng = random.new(1)
   for _ in 0..300 {
-    person = Person {
-      half_mm: 0.04 * (3.5 * rng.float()).exp(),
-      steepness: 1.0 + 7.0 * rng.float(),
-    }
-
+    person = draw_person(edit rng)
     objective = Objective(person.session(rng.between(2, 5), rng.between(1, 30), edit rng), Prior {})
-    expect objective.peak().score >= best_on_grid(objective) - 0.01
+    best = best_on_grid(objective)
+    for search in Search.all { expect objective.peak(search).score >= best - 0.01 }
   }
+}
+
+// The best peak that a climb gets to from anywhere on a coarse grid. It's wider than the fine one,
+// since a resample's prior can put a peak far from the heights that were tried.
+fn best_climb(objective: Objective) -> F64 {
+  var best = -F64.infinity()
+  for midpoint in -8..5 {
+    for spread in -3..1 {
+      start = objective.candidate([F64(midpoint) / 2.0, F64(spread), 0.0])
+      best = max(best, (objective.climb(start) else start).score)
+    }
+  }
+
+  best
+}
+
+fn draw_uneven(distracted: F64, edit rng: random.Rng) -> Series {
+  draw_person(edit rng).uneven_session(rng.between(2, 5), distracted, edit rng)
+}
+
+test "on uneven sessions, the search does as well as a grid, and as climbing from all over" {
+  set_time_limit(120s)
+  var rng = random.new(1)
+  distracted = each(0.0, 0.3)
+  has_moved_prior = each(false, true)
+  for session in 0..1000 {
+    series = draw_uneven(distracted, edit rng)
+    objective = Objective(series, if has_moved_prior { Prior.draw(edit rng) } else { Prior {} })
+    found = objective.peak().score
+    expect found >= best_climb(objective) - 0.01
+    if session % 10 == 0 { expect found >= best_on_grid(objective) - 0.01 }
+  }
+}
+
+test "a resample's quick search seldom stops at a lower peak" {
+  set_time_limit(120s)
+  var rng = random.new(2), misses = 0
+  (distracted, allowed) = each((0.0, 2), (0.3, 10))
+  for _ in 0..2000 {
+    objective = Objective(draw_uneven(distracted, edit rng), Prior.draw(edit rng))
+    if objective.peak(:quick).score < objective.peak().score - 0.01 { misses += 1 }
+  }
+
+  expect misses <= allowed
+}
+
+test "the highest peak is found when it's below the lowest line" {
+  series = answers(2, [
+    (0.1, 5, 0),
+    (0.15, 1, 0),
+    (0.2, 1, 0),
+    (0.3, 1, 0),
+    (0.4, 3, 0),
+    (0.5, 16, 4),
+    (0.6, 20, 0),
+  ])
+
+  // There's a lower peak at 0.486 mm, which scores -16.97.
+  search = each(Search.all)
+  expect Objective(series, Prior {}).peak(search).score.is_near(-16.74, 0.01)
+  expect fit(series, search: search).height_felt(0.9).is_near(0.103, 0.001)
+}
+
+test "the highest peak is found when it's a steep curve with many slips" {
+  series = answers(5, [
+    (0.05, 0, 1),
+    (0.1, 3, 15),
+    (0.2, 33, 0),
+    (0.3, 1, 3),
+    (0.45, 1, 4),
+    (0.7, 28, 2),
+    (1, 15, 1),
+  ])
+
+  // A shallow curve has a lower peak, which scores -49.14.
+  expect Objective(series, Prior { shift: [-1.091, 0.713, -0.1] })
+    .peak().score
+    .is_near(-47.43, 0.01)
 }
 
 test "any answers at all give a valid curve" (
@@ -73,7 +152,7 @@ test "any answers at all give a valid curve" (
 ) {
   tallies =
     (rest + [first]).map(((height, tiles, right, wrong)) => Tally { height, tiles, right, wrong })
-  curve = fit(series_of(tallies.sorted_by(tally => tally.height)))
+  curve = fit(series_of(tallies.sorted_by(tally => tally.height)), search: each(Search.all))
   expect curve.midpoint.is_finite() and curve.spread.is_finite() and curve.spread > 0.0
   expect 0.0 <= curve.slip <= max_slip
 }

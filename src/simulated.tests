@@ -28,14 +28,26 @@ pub fn answers(tiles: Tiles, counts: [(Height, Size, Size)]) -> Series {
 
 // A session with `repeats` trials at each height on the ladder.
 pub fn Person.session(self, tiles: Tiles, repeats: Size, edit rng: random.Rng) -> Series {
-  series_of(ladder.map(height => {
-    var tally = Tally { height, tiles }
-    for _ in 0..repeats {
-      if rng.chance(@chance_right(height, tiles)) { tally.right += 1 } else { tally.wrong += 1 }
-    }
+  series_of(ladder.map(height => @tally(height, tiles, repeats, edit rng)))
+}
 
-    tally
+// A session such as a staircase leaves, with a trial or two at some heights and dozens at others.
+// `distracted` is the chance that they only guess at a height, however tall it is.
+pub fn Person.uneven_session(self, tiles: Tiles, distracted: F64, edit rng: random.Rng) -> Series {
+  series_of(ladder.map(height => {
+    repeats: Size = if rng.chance(0.6) { rng.between(1, 4) } else { rng.between(5, 40) }
+    person = if rng.chance(distracted) { guesser } else { self }
+    person.tally(height, tiles, repeats, edit rng)
   }))
+}
+
+fn Person.tally(self, height: Height, tiles: Tiles, repeats: Size, edit rng: random.Rng) -> Tally {
+  var tally = Tally { height, tiles }
+  for _ in 0..repeats {
+    if rng.chance(@chance_right(height, tiles)) { tally.right += 1 } else { tally.wrong += 1 }
+  }
+
+  tally
 }
 
 // The tally that a million trials would give on average.

@@ -1,5 +1,5 @@
 // Turns one volunteer's trials on one material into the lowest height that they feel reliably.
-import ./curve { Curve, Prior }
+import ./curve { Curve, Prior, Search }
 import ./height { Height, Millimeters }
 import ./panel { Threshold }
 import ./trials { Series, Tally }
@@ -64,7 +64,12 @@ fn within_tried(fitted_mm: F64, lowest: Height, tallest: Height) -> Threshold {
   Height.of(min(max(rounded, lowest), tallest))
 }
 
-pub fn find(series: Series, reliability: Reliability, prior: Prior = Prior {}) -> Finding {
+pub fn find(
+  series: Series,
+  reliability: Reliability,
+  prior: Prior = Prior {},
+  search: Search = :thorough,
+) -> Finding {
   claim if result is :reached(height, _) {
     series.any(tally => tally.height <= height) and series.any(tally => tally.height >= height)
   }
@@ -72,7 +77,7 @@ pub fn find(series: Series, reliability: Reliability, prior: Prior = Prior {}) -
   felt = F64(reliability) / 100.0
   if shortfall_in(series, felt) is some(shortfall) { return :not_reached(shortfall) }
 
-  fitted = curve.fit(series, prior)
+  fitted = curve.fit(series, prior, search)
   height = within_tried(fitted.height_felt(felt), series[0].height, series[series.size - 1].height)
     else return :not_reached(:too_many_misses)
   :reached(height, fitted)

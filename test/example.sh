@@ -9,7 +9,7 @@ run "$trials" > report
 head -n 2 report > answer
 diff - answer <<'END'
 Recommendation: 0.4 mm in resin. It serves 5 of 7 volunteers.
-That meets the goal in 64% of resamples. To get to 95%, use 0.8 mm.
+That meets the goal in 65% of resamples. To get to 95%, use 0.8 mm.
 END
 
 # The same rows in another order give the same report.
