@@ -30,7 +30,7 @@ fn resample(series: Series, edit rng: random.Rng) -> Series {
     if ends[at] - trial <= series[at].right { drawn[at].right += 1 } else { drawn[at].wrong += 1 }
   }
 
-  Series.of(drawn) else panic("it has as many tallies as the series")
+  Series.of(drawn) else panic("it has the same heights as the series")
 }
 
 // Returns the threshold in each resample. The draws depend only on the seed and on `label`, which

@@ -4,7 +4,8 @@
 //
 // The chance of feeling the line is logistic in the logarithm of its height.
 import random
-import ./trials { Series, Tally, Tiles }
+import ./guessing { GuessRate }
+import ./trials { Series, Tally }
 
 // The usual limit in psychophysics. With no limit, failing to feel a line could pass for slipping.
 pub const max_slip = 0.06
@@ -14,9 +15,15 @@ pub const max_slip = 0.06
 // when the line is plain to feel.
 pub data Curve { midpoint: F64, spread: F64, slip: F64 }
 
-pub fn guess_rate(tiles: Tiles) -> F64 { 1.0 / F64(tiles) }
+pub fn chance_right(guess: GuessRate, slip: F64, felt: F64) -> F64 {
+  // Someone who feels nothing is right as often as a guess, whatever their curve.
+  claim if felt == 0.0 and 0.0 <= slip <= max_slip { result == guess.chance }
 
-pub fn chance_right(guess: F64, slip: F64, felt: F64) -> F64 { guess + (1.0 - guess - slip) * felt }
+  // Someone who always feels the line is wrong only when they slip.
+  claim if felt == 1.0 and 0.0 <= slip <= max_slip { (result - (1.0 - slip)).abs() <= 1e-12 }
+
+  guess.chance + (1.0 - guess.chance - slip) * felt
+}
 
 fn logistic(x: F64) -> F64 { 1.0 / (1.0 + (-x).exp()) }
 
@@ -54,12 +61,14 @@ fn Prior.center(self, tallest: F64) -> Point {
 }
 
 // A tally in the form that the search uses.
-data Level { log_height: F64, guess: F64, right: F64, wrong: F64 }
+data Level { log_height: F64, guess: GuessRate, right: F64, wrong: F64 }
 
 fn level_of(tally: Tally) -> Level {
+  claim result.guess.tiles == tally.tiles
+
   Level {
     log_height: F64(tally.height).ln(),
-    guess: guess_rate(tally.tiles),
+    guess: GuessRate(tally.tiles),
     right: F64(tally.right),
     wrong: F64(tally.wrong),
   }
@@ -69,6 +78,10 @@ fn level_of(tally: Tally) -> Level {
 type Objective { levels: List<Level>, lowest: F64, tallest: F64, prior_center: Point }
 
 fn Objective.new(series: Series, prior: Prior) -> Objective {
+  // The fit uses every tally that has a trial, with the guessing rate of its own tiles.
+  claim result.levels.map(level => level.guess.tiles)
+    == series.filter(tally => F64(tally.right) + F64(tally.wrong) > 0.0).map(tally => tally.tiles)
+
   levels = series.map(level_of)
   tallest = levels[levels.size - 1].log_height
   Objective {
@@ -110,7 +123,7 @@ fn Objective.step(self, point: Point) -> Point {
     distance = (level.log_height - curve.midpoint) / curve.spread
     felt = logistic(distance)
     chance = chance_right(level.guess, curve.slip, felt)
-    steepness = (1.0 - level.guess - curve.slip) * felt * (1.0 - felt)
+    steepness = (1.0 - level.guess.chance - curve.slip) * felt * (1.0 - felt)
 
     // How the chance of a right answer changes with each of the point's numbers.
     slopes = [

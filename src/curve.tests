@@ -1,6 +1,7 @@
 import random
 import ./height { Height }
 import ./simulated { Person, answers, ladder, series_of }
+import ./trials { Tiles }
 
 fn expect_recovered(person: Person, series: Series) {
   curve = fit(series)

@@ -19,7 +19,7 @@ pub fn Person.chance_right(self, height: Height, tiles: Tiles) -> F64 {
 // The height that they feel nine times in ten.
 pub fn Person.threshold_mm(self) -> F64 { @half_mm * (9.0).pow(1.0 / @steepness) }
 
-pub fn series_of(tallies: List<Tally>) -> Series { Series.of(tallies) else panic("no tallies") }
+pub fn series_of(tallies: List<Tally>) -> Series { Series.of(tallies) else panic("not a series") }
 
 // Builds a series from (height, right, wrong), in order of height.
 pub fn answers(tiles: Tiles, counts: [(Height, Size, Size)]) -> Series {

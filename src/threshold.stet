@@ -1,5 +1,6 @@
 // Turns one volunteer's trials on one material into the lowest height that they feel reliably.
 import ./curve { Curve, Prior, Search }
+import ./guessing { GuessRate }
 import ./height { Height, Millimeters }
 import ./panel { Threshold }
 import ./trials { Series, Tally }
@@ -36,11 +37,12 @@ const odds_against_luck = 100.0
 fn shortfall_in(tallies: [Tally], felt: F64) -> Shortfall? {
   var shortfall = Shortfall.too_many_misses, surplus = 0.0, log_odds = 0.0
   for at, tally in reverse tallies {
-    guess = curve.guess_rate(tally.tiles)
+    guess = GuessRate(tally.tiles)
     reliable = curve.chance_right(guess, curve.max_slip, felt)
     (right, wrong) = (F64(tally.right), F64(tally.wrong))
     surplus += right * (1.0 - reliable) - wrong * reliable
-    log_odds += right * (reliable / guess).ln() + wrong * ((1.0 - reliable) / (1.0 - guess)).ln()
+    log_odds += right * (reliable / guess.chance).ln()
+      + wrong * ((1.0 - reliable) / (1.0 - guess.chance)).ln()
 
     // A height that was tried with different numbers of tiles is judged as a whole.
     if at > 0 and tallies[at - 1].height == tally.height { continue }

@@ -8,8 +8,10 @@ pub type Tiles = Int where it >= 2
 // One volunteer's answers on one material, at one height and with one number of tiles.
 pub data Tally { height: Height, tiles: Tiles, right: Size = 0, wrong: Size = 0 }
 
-// All of one volunteer's trials on one material, in order of height and then of tiles.
-pub type Series = List<Tally> where it.size > 0
+// All of one volunteer's trials on one material, in order of height and then of tiles. The fit, the
+// test for luck and the report all rely on the order of the heights.
+pub type Series = List<Tally>
+  where it.size > 0 and every i in 1..it.size { it[i - 1].height <= it[i].height }
 
 // `series` has a place for each volunteer in the study, which is none if they didn't try it.
 pub data Material { name: Text, series: List<Series?> }
@@ -109,6 +111,7 @@ fn Ledger.add(edit self, trial: Trial) {
 fn Ledger.series(self, material: Text, volunteer: Text) -> Series? {
   tallies = try @tallies.get((material, volunteer))
   Series.of(tallies.values().sorted_by(tally => (tally.height, tally.tiles)))
+    else panic("a pair has a tally from its first trial on, and they were just sorted")
 }
 
 fn Ledger.study(self) -> Study {

@@ -93,3 +93,10 @@ test "any text is read or refused, without a panic" (text: Text) {
   _ = complaint(text)
   _ = complaint(header + text)
 }
+
+test "a series can't be empty or out of order" {
+  (low, tall) = (Tally { height: 0.2, tiles: 2 }, Tally { height: 0.4, tiles: 2 })
+  expect Series.of([low, low, tall]) is not none
+  expect Series.of([tall, low]) is none
+  expect Series.of([]) is none
+}
