@@ -1,8 +1,9 @@
 // Judges each material on the whole panel, and ranks them.
 import parallel
+import ./evidence { Reliability }
 import ./height { Height }
 import ./panel { Share, Threshold, is_lower }
-import ./threshold { Finding, Reliability }
+import ./threshold { Finding }
 import ./trials { Material, Series, Study }
 
 pub type Heights = List<Height> where it.size > 0

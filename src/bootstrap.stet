@@ -3,8 +3,9 @@ import fnv
 import parallel
 import random
 import ./curve { Prior }
+import ./evidence { Reliability }
 import ./panel { Threshold }
-import ./threshold { Reliability }
+import ./threshold
 import ./trials { Series, Tally }
 
 // It takes 20 resamples to leave 5% out at each end of a range. The upper limit keeps a mistyped

@@ -8,7 +8,8 @@ import ./guessing { GuessRate }
 import ./trials { Series, Tally }
 
 // The usual limit in psychophysics. With no limit, failing to feel a line could pass for slipping.
-pub const max_slip = 0.06
+pub const max_slip_percent = 6
+pub const max_slip = F64(max_slip_percent) / 100.0
 
 // `midpoint` is the logarithm of the height, in millimeters, that's felt half the time. `spread` is
 // on the same scale, and is larger for a shallower curve. `slip` is the chance of a wrong answer

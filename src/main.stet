@@ -4,10 +4,10 @@ import io
 import system
 import ./analysis { Goal, Heights }
 import ./bootstrap { Plan, Resamples }
+import ./evidence { Reliability }
 import ./height
 import ./panel { Share }
 import ./report
-import ./threshold { Reliability }
 import ./trials { Study }
 import ./uncertainty
 

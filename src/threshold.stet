@@ -1,13 +1,9 @@
 // Turns one volunteer's trials on one material into the lowest height that they feel reliably.
 import ./curve { Curve, Prior, Search }
-import ./guessing { GuessRate }
+import ./evidence { Reliability }
 import ./height { Height, Millimeters }
 import ./panel { Threshold }
-import ./trials { Series, Tally }
-
-// How often a line must be felt, as a percentage, once lucky guesses and slips are taken out.
-// No S-shaped curve gets to 100.
-pub type Reliability = Int where 50 <= it <= 99
+import ./trials { Series }
 
 // Why a volunteer has no threshold.
 pub type Shortfall =
@@ -25,34 +21,6 @@ pub fn Finding.threshold(self) -> Threshold {
     :reached(height, _) => height
     :not_reached(_) => none
   }
-}
-
-// Reliable detection has to explain the answers this many times better than guessing does. By
-// Ville's inequality, someone who only guesses then passes at most once in this many sessions.
-const odds_against_luck = 100.0
-
-// A curve can be drawn through any answers, so this looks at the answers themselves. From some
-// height up, they have to be right more often than reliable detection would make them with the
-// most slips that are allowed, and too often for luck. Returns none if they are.
-fn shortfall_in(tallies: [Tally], felt: F64) -> Shortfall? {
-  var shortfall = Shortfall.too_many_misses, surplus = 0.0, log_odds = 0.0
-  for at, tally in reverse tallies {
-    guess = GuessRate(tally.tiles)
-    reliable = curve.chance_right(guess, curve.max_slip, felt)
-    (right, wrong) = (F64(tally.right), F64(tally.wrong))
-    surplus += right * (1.0 - reliable) - wrong * reliable
-    log_odds += right * (reliable / guess.chance).ln()
-      + wrong * ((1.0 - reliable) / (1.0 - guess.chance)).ln()
-
-    // A height that was tried with different numbers of tiles is judged as a whole.
-    if at > 0 and tallies[at - 1].height == tally.height { continue }
-    if surplus > 0.0 {
-      if log_odds >= odds_against_luck.ln() { return none }
-      shortfall = :could_be_luck
-    }
-  }
-
-  shortfall
 }
 
 // Rounds a fitted height up to a micrometer, and keeps it among the heights that were tried, since
@@ -76,9 +44,22 @@ pub fn find(
     series.any(tally => tally.height <= height) and series.any(tally => tally.height >= height)
   }
 
-  felt = F64(reliability) / 100.0
-  if shortfall_in(series, felt) is some(shortfall) { return :not_reached(shortfall) }
+  claim if not evidence.is_good_enough(series, reliability) {
+    result is :not_reached(:too_many_misses)
+  }
 
+  claim if not evidence.is_convincing(series, reliability) { result is :not_reached(_) }
+  claim (result is :not_reached(:could_be_luck))
+    == (evidence.is_good_enough(series, reliability)
+      and not evidence.is_convincing(series, reliability))
+
+  match evidence.weigh(series, reliability) {
+    :falls_short => return :not_reached(:too_many_misses)
+    :could_be_luck => return :not_reached(:could_be_luck)
+    :convincing => {}
+  }
+
+  felt = F64(reliability) / 100.0
   fitted = curve.fit(series, prior, search)
   height = within_tried(fitted.height_felt(felt), series[0].height, series[series.size - 1].height)
     else return :not_reached(:too_many_misses)

@@ -1,6 +1,6 @@
 import random
 import ./simulated { Person, answers, guesser, ladder, series_of }
-import ./trials { Tiles }
+import ./trials { Tally, Tiles }
 
 test "the threshold is where the true curve gets to the chosen reliability, rounded up" {
   person = Person { half_mm: 0.2004 }
@@ -35,7 +35,7 @@ test "misses with one number of tiles count against hits with another at the sam
     Tally { height: 0.5, tiles: 2, right: 5, wrong: 5 },
     Tally { height: 0.5, tiles: 4, right: 5 },
   ])
-  expect shortfall_in(series, 0.9) == :too_many_misses
+  expect evidence.weigh(series, 90) == :falls_short
 }
 
 test "rounding up never passes the tallest line" {
