@@ -33,17 +33,22 @@ fn finding_for(tried: Series?, reliability: Reliability) -> Finding {
   threshold.find(series, reliability)
 }
 
-// Only someone who tried the material has a threshold, and it's among the heights that they tried.
-spec fn is_supported(finding: Finding, tried: Series?) -> Bool {
+// Only someone who tried the material and gave convincing answers has a threshold, and it's among
+// the heights that they tried.
+spec fn is_supported(finding: Finding, tried: Series?, reliability: Reliability) -> Bool {
   :reached(height, _) = finding else return true
   series = tried else return false
-  series.any(tally => tally.height <= height) and series.any(tally => tally.height >= height)
+  evidence.is_convincing(series, reliability)
+    and series.any(tally => tally.height <= height)
+    and series.any(tally => tally.height >= height)
 }
 
 // The outcome is about every volunteer, and its height is the right one for their thresholds.
 spec fn is_judged(outcome: Outcome, goal: Goal) -> Bool {
   outcome.findings.size == outcome.material.series.size
-    and every i, finding in outcome.findings { is_supported(finding, outcome.material.series[i]) }
+    and every i, finding in outcome.findings {
+      is_supported(finding, outcome.material.series[i], goal.reliability)
+    }
     and panel.is_lowest_serving(
       outcome.height,
       outcome.findings.map(finding => finding.threshold()),
@@ -54,6 +59,11 @@ spec fn is_judged(outcome: Outcome, goal: Goal) -> Bool {
 
 fn judge(material: Material, goal: Goal) -> Outcome {
   claim is_judged(result, goal) and identical(result.material, material)
+  claim every i, tried in material.series {
+    if tried is some(series) {
+      result.findings[i].threshold() == threshold.find(series, goal.reliability).threshold()
+    }
+  }
 
   findings = parallel.filled_by(material.series.size, i => {
     finding_for(material.series[i], goal.reliability)
@@ -86,6 +96,15 @@ pub fn rank(study: Study, goal: Goal) -> List<Outcome> {
 
   claim every outcome in result {
     is_judged(outcome, goal) and outcome.findings.size == study.volunteers.size
+  }
+
+  // Nobody's threshold is dropped, or found with another reliability or a resample's search.
+  claim every outcome in result {
+    every i, tried in outcome.material.series {
+      if tried is some(series) {
+        outcome.findings[i].threshold() == threshold.find(series, goal.reliability).threshold()
+      }
+    }
   }
 
   claim every outcome in result {

@@ -23,10 +23,26 @@ pub fn Finding.threshold(self) -> Threshold {
   }
 }
 
+// Whether `threshold` is the one for a curve that gets to the reliability at `fitted_mm`. It's none
+// only if that's above the tallest line. Otherwise it's the lowest line or the fitted height,
+// whichever is taller, or under a micrometer more.
+spec fn follows_curve(
+  threshold: Threshold,
+  fitted_mm: F64,
+  lowest: Height,
+  tallest: Height,
+) -> Bool {
+  fitted = Millimeters.from_float(fitted_mm, :ceiling) else return threshold is none
+  height = threshold else return fitted > tallest
+  max(fitted, lowest) <= height <= tallest
+    and (height == lowest or height.units - fitted.units < 1000)
+}
+
 // Rounds a fitted height up to a micrometer, and keeps it among the heights that were tried, since
 // the trials say nothing about others. Returns none if it's above them all.
 fn within_tried(fitted_mm: F64, lowest: Height, tallest: Height) -> Threshold {
   claim if result is some(height) { min(lowest, tallest) <= height <= tallest }
+  claim if lowest <= tallest { follows_curve(result, fitted_mm, lowest, tallest) }
 
   fitted = try Millimeters.from_float(fitted_mm, :ceiling)
   if fitted > tallest { return none }
@@ -52,6 +68,18 @@ pub fn find(
   claim (result is :not_reached(:could_be_luck))
     == (evidence.is_good_enough(series, reliability)
       and not evidence.is_convincing(series, reliability))
+
+  // Convincing answers always give a threshold, unless their curve gets there too late.
+  claim if evidence.is_convincing(series, reliability) {
+    follows_curve(
+      result.threshold(),
+      curve.fit(series, prior, search).height_felt(F64(reliability) / 100.0),
+      series[0].height,
+      series[series.size - 1].height,
+    )
+  }
+
+  claim result is not :not_reached(:not_tried)
 
   match evidence.weigh(series, reliability) {
     :falls_short => return :not_reached(:too_many_misses)

@@ -72,3 +72,32 @@ test "sessions of 70 trials find the true threshold on average" {
   expect ratios.size >= 360
   expect 0.85 < ratios[ratios.size / 2] < 1.15
 }
+
+test "of two peaks, the threshold comes from the higher" {
+  series = answers(2, [
+    (0.1, 5, 0),
+    (0.15, 1, 0),
+    (0.2, 1, 0),
+    (0.3, 1, 0),
+    (0.4, 3, 0),
+    (0.5, 16, 4),
+    (0.6, 20, 0),
+  ])
+  expect find(series, 90).threshold() == 0.103
+}
+
+// The claims can't say this, since they take the fitted curve as it comes.
+test "someone who never misses in plenty of trials is always served" {
+  tiles: Tiles = each(2, 3, 8)
+  (reliability, right) =
+    each<(Reliability, Size)>((50, 20), (75, 20), (90, 20), (95, 20), (99, 200))
+  tried = ladder.last_items(each(1, 2, 7))
+  series = series_of(tried.map(height => Tally { height, tiles, right }))
+  expect find(series, reliability) is :reached(_, _)
+}
+
+test "twenty right answers rule out luck, but can't show that a line is felt 99% of the time" {
+  series = answers(2, [(1, 20, 0)])
+  expect evidence.weigh(series, 99) == :convincing
+  expect find(series, 99) is :not_reached(:too_many_misses)
+}
