@@ -18,14 +18,23 @@ pub data Plan { resamples: Resamples, seed: Int }
 // a staircase may try each height just once, and drawing within heights would then change nothing.
 // A height that isn't drawn keeps an empty tally, so that the span of heights stays the same.
 fn resample(series: Series, edit rng: random.Rng) -> Series {
+  claim trials.trial_count(result) == trials.trial_count(series)
+  claim result.size == series.size and every i, tally in result {
+    tally.height == series[i].height and tally.tiles == series[i].tiles
+  }
+
   var ends = List<Int>(), total = 0
-  for tally in series {
+  for at, tally in series {
+    invariant total == series[..at].sum(each => each.right + each.wrong)
+
     total += tally.right + tally.wrong
     ends.push(total)
   }
 
   var drawn = series.map(tally => Tally { ..tally, right: 0, wrong: 0 })
-  for _ in 0..total {
+  for count in 0..total {
+    invariant drawn.sum(tally => tally.right + tally.wrong) == count
+
     trial = rng.below(total)
     at = ends.partition_point(end => end <= trial)
     if ends[at] - trial <= series[at].right { drawn[at].right += 1 } else { drawn[at].wrong += 1 }
@@ -33,6 +42,24 @@ fn resample(series: Series, edit rng: random.Rng) -> Series {
 
   Series.of(drawn) else panic("it has the same heights as the series")
 }
+
+fn resampled_threshold(
+  series: Series,
+  reliability: Reliability,
+  seed: u64,
+  index: Int,
+) -> Threshold {
+  claim before threshold.find(_, used, _, _) { used == reliability }
+
+  var rng = random.stream(seed, index)
+  drawn = resample(series, edit rng)
+
+  // If every resample leaned on the same prior, they'd agree on whatever the trials leave open,
+  // and the fewer the trials, the more falsely sure the range would be.
+  threshold.find(drawn, reliability, Prior.draw(edit rng), :quick).threshold()
+}
+
+fn seed_for(seed: Int, label: Str) -> u64 { fnv.hash_64("{seed} {label}") }
 
 // Returns the threshold in each resample. The draws depend only on the seed and on `label`, which
 // names the series, so they don't change with the rest of the file or the number of cores.
@@ -42,15 +69,13 @@ pub fn thresholds(
   reliability: Reliability,
   plan: Plan,
 ) -> List<Threshold> {
-  seed = fnv.hash_64("{plan.seed} {label}")
-  parallel.filled_by(plan.resamples, index => {
-    var rng = random.stream(seed, index)
-    drawn = resample(series, edit rng)
+  claim result.size == plan.resamples
+  claim every index, found in result {
+    found == resampled_threshold(series, reliability, seed_for(plan.seed, label), index)
+  }
 
-    // If every resample leaned on the same prior, they'd agree on whatever the trials leave open,
-    // and the fewer the trials, the more falsely sure the range would be.
-    threshold.find(drawn, reliability, Prior.draw(edit rng), :quick).threshold()
-  })
+  seed = seed_for(plan.seed, label)
+  parallel.filled_by(plan.resamples, index => resampled_threshold(series, reliability, seed, index))
 }
 
 // The middle 90% of the resamples. An end is none if it falls among those with no threshold.

@@ -57,6 +57,14 @@ fn stop(code: u8, message: Str) -> u8 {
 }
 
 fn estimate(study: Study, goal: Goal, plan: Plan) -> Text {
+  // The estimates, the resamples and the report all have the same options.
+  claim before analysis.rank(_, used) { used == goal }
+  claim before uncertainty.measure(_, _, used_goal, used_plan) {
+    used_goal == goal and used_plan == plan
+  }
+
+  claim before report.write(_, used_goal, used_plan, _) { used_goal == goal and used_plan == plan }
+
   sections = analysis.rank(study, goal).map(outcome => report.Section {
     outcome,
     uncertainty: uncertainty.measure(study.volunteers, outcome, goal, plan),
@@ -65,10 +73,19 @@ fn estimate(study: Study, goal: Goal, plan: Plan) -> Text {
   report.write(study, goal, plan, sections)
 }
 
+fn read_options() -> Options { cli.read<Options>("touch-threshold", reject_repeats: true) }
+
 fn main() -> u8 {
-  options = cli.read<Options>("touch-threshold", reject_repeats: true) catch e {
-    return cli.report(e)
+  claim before estimate(_, goal, plan) {
+    last read_options returned options
+      and goal.available == options.heights.heights
+      and goal.share == options.share
+      and goal.reliability == options.reliability
+      and plan.resamples == options.resamples
+      and plan.seed == options.seed
   }
+
+  options = read_options() catch e { return cli.report(e) }
 
   bytes = io.reader_or_stdin(options.trials.path()).read_all() catch e {
     return stop(cannot_start, "{e}")

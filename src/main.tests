@@ -94,6 +94,41 @@ test "the resamples never change the recommendation" with scenarios {
   })
 }
 
+// The lines that give Bob's threshold in resin, and its range.
+fn bob_in_resin(options: Str) -> List<Text> {
+  lines = run_command("study.csv --heights 0.21 --share 60 {options}").stdout.lines()
+  at = lines.find_where(line => line.starts_with("Bob: ")) else panic("Bob is in the report")
+  lines[at..at + 2].map(line => "{line.trim().cut_text(". ").0}")
+}
+
+test "the reliability moves a range along with its estimate" with scenarios {
+  with_tool(() => {
+    expect bob_in_resin("--reliability 50") == ["Bob: 0.119 mm", "Range 0.1 mm to 0.16 mm"]
+    expect bob_in_resin("--reliability 90") == ["Bob: 0.205 mm", "Range 0.137 mm to 0.293 mm"]
+  })
+}
+
+test "the seed chooses the resamples" with scenarios {
+  with_tool(() => {
+    first = bob_in_resin("--seed 1")
+    other = bob_in_resin("--seed {each(0, 2)}")
+    expect bob_in_resin("") == first
+    expect other[0] == first[0] and other[1] != first[1]
+  })
+}
+
+test "a percentage is out of as many resamples as were asked for" with scenarios {
+  with_tool(() => {
+    (resamples, step) = each((20, 5), (25, 4))
+    for seed in 1..=5 {
+      arguments = "study.csv --heights 0.21 --share 60 --resamples {resamples} --seed {seed}"
+      line = run_command(arguments).stdout.lines()[1]
+      percent = line.trim_prefix("That meets the goal in ").cut('%').0.to_int() else panic("{line}")
+      expect 0 < percent < 100 and percent % step == 0
+    }
+  })
+}
+
 test "trials can come from standard input, and a name can't break a line" with scenarios {
   with_tool(() => {
     expect first_line("- --heights 1", header + rows_from("Ann", "\"re\nsin\"", 0.5))

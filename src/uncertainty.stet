@@ -13,6 +13,12 @@ pub data Uncertainty {
 }
 
 pub fn measure(volunteers: [Text], outcome: Outcome, goal: Goal, plan: Plan) -> Uncertainty {
+  claim before bootstrap.thresholds(_, _, reliability, used) {
+    reliability == goal.reliability and used == plan
+  }
+
+  claim result.needed.size == plan.resamples and result.ranges.size == volunteers.size
+
   material = outcome.material
   by_volunteer = List.filled_by(volunteers.size, i => {
     series = material.series[i] else return List<Threshold>.filled(plan.resamples, none)
