@@ -25,6 +25,10 @@ pub fn thresholds_of(findings: [Finding]) -> List<Threshold> {
 pub fn Goal.tallest(self) -> Height { @available.max() else panic("there's at least one height") }
 
 pub fn Goal.height_needed(self, thresholds: [Threshold]) -> Threshold {
+  claim every height: Height {
+    panel.is_served(result, height) == panel.serves_share(thresholds, height, @share)
+  }
+
   panel.height_serving(thresholds, panel.quorum(thresholds.size, @share))
 }
 
@@ -96,6 +100,19 @@ pub fn rank(study: Study, goal: Goal) -> List<Outcome> {
 
   claim every outcome in result {
     is_judged(outcome, goal) and outcome.findings.size == study.volunteers.size
+  }
+
+  // The count that the report gives is the true one, and it breaks a tie between heights.
+  claim every outcome in result {
+    if outcome.height is some(height) {
+      outcome.served
+        == outcome.findings.count(finding => finding is :reached(needed, _) and needed <= height)
+    }
+  }
+
+  claim every i in 1..result.size {
+    not is_lower(result[i].height, result[i - 1].height)
+      and if result[i].height == result[i - 1].height { result[i].served <= result[i - 1].served }
   }
 
   // Nobody's threshold is dropped, or found with another reliability or a resample's search.

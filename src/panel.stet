@@ -68,5 +68,40 @@ pub fn lowest_serving(thresholds: [Threshold], available: [Height], share: Share
 pub fn height_serving(thresholds: [Threshold], count: Int) -> Threshold {
   require count >= 1
 
-  thresholds.filter_map(threshold => threshold).sorted().get(count - 1)
+  claim every height: Height {
+    is_served(result, height)
+      == (thresholds.count(threshold => is_served(threshold, height)) >= count)
+  }
+
+  reached = thresholds.filter_map(threshold => threshold).sorted()
+  prove every height: Height {
+    (count <= reached.size and reached[count - 1] <= height)
+      == (thresholds.count(threshold => is_served(threshold, height)) >= count)
+  } by {
+    same_count(thresholds, height)
+    prove reached.count(each => each <= height)
+      == thresholds.filter_map(threshold => threshold).count(each => each <= height)
+    count_in_sorted(reached, height, count)
+  }
+
+  reached.get(count - 1)
+}
+
+proof fn same_count(thresholds: [Threshold], height: Height) {
+  claim thresholds.filter_map(threshold => threshold).count(each => each <= height)
+    == thresholds.count(threshold => is_served(threshold, height))
+
+  if thresholds.size > 0 { same_count(thresholds[..thresholds.size - 1], height) }
+}
+
+proof fn count_in_sorted(heights: [Height], height: Height, count: Int) {
+  require count >= 1
+  require every i in 0..heights.size {
+    every j in i..heights.size { heights[i] <= heights[j] }
+  }
+
+  claim (count <= heights.size and heights[count - 1] <= height)
+    == (heights.count(each => each <= height) >= count)
+
+  if heights.size > 0 { count_in_sorted(heights[..heights.size - 1], height, count) }
 }
