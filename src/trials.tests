@@ -1,3 +1,5 @@
+import random
+
 const header = "volunteer,material,height_mm,tiles,correct\n"
 
 fn complaint(text: Str) -> Text {
@@ -87,6 +89,58 @@ test "every trial counts once, in whatever order the rows come" (first: Row, res
 
   expect trial_count(tallies) == rows.size
   expect tallies.sum(tally => tally.right) == rows.count(row => row.is_right)
+}
+
+test "each trial is counted for its own volunteer, material, height and tiles" (
+  first: Row,
+  rest: List<Row>,
+  seed: u64,
+) {
+  var rows = rest + [first], rng = random.new(seed)
+  study = read_study(file_of(rows))
+  for material in study.materials {
+    for i, tried in material.series {
+      is_bob = study.volunteers[i] == "Bob"
+      theirs =
+        rows.filter(row => "m{row.material}" == material.name and (row.volunteer == 2) == is_bob)
+      expect (tried is none) == theirs.is_empty()
+      series = tried else continue
+      expect trial_count(series) == theirs.size
+      for tally in series {
+        same = theirs.filter(
+          row => height.Millimeters(row.step + 1) == tally.height
+            and row.extra_tiles + 2 == tally.tiles
+        )
+        expect tally.right == same.count(row => row.is_right)
+        expect tally.wrong == same.count(row => not row.is_right)
+      }
+    }
+  }
+
+  rng.shuffle(edit rows)
+  expect read_study(file_of(rows)) == study
+}
+
+test "each separator is read, and the others in a cell don't confuse it" {
+  separator = each(",", ";", "\t", "|")
+  others = ",;\t|".replace(separator, "").repeat(9)
+  rows = [
+    "volunteer,material,height_mm,tiles,correct,note\n",
+    "Ann,resin,0.5,2,y,NOTE\n".repeat(30),
+  ]
+  expect read_study(rows.join("").replace(",", separator).replace("NOTE", others))
+    == read_study(header + "Ann,resin,0.5,2,y\n".repeat(30))
+}
+
+test "a column that's named twice is refused, since either could be meant" {
+  expect complaint("volunteer,material,height_mm,tiles,correct,Correct\nAnn,resin,1,2,y,n")
+    == "line 1: two columns have the same name"
+}
+
+test "every way to write an answer" {
+  expect read_answer(each("yes", "Y", "True", "1")) == true
+  expect read_answer(each("NO", "n", "false", "0")) == false
+  expect read_answer(each("2", "yes?", "maybe")) is none
 }
 
 test "any text is read or refused, without a panic" (text: Text) {
