@@ -147,6 +147,12 @@ test "the highest peak is found when it's a steep curve with many slips" {
     .is_near(-47.43, 0.01)
 }
 
+test "the highest peak is found when a resample's prior puts it far above the tallest line" {
+  prior = Prior { shift: [2.0, -1.5, 0.0] }
+  objective = Objective(answers(2, [(0.1, 5, 5), (0.2, 7, 3)]), prior)
+  expect objective.peak(each(Search.all)).score >= objective.score(objective.prior_center)
+}
+
 test "any answers at all give a valid curve" (
   first: (Height, Tiles, u32, u32),
   rest: List<(Height, Tiles, u32, u32)>,

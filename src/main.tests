@@ -66,6 +66,82 @@ test "the whole report" with scenarios {
   })
 }
 
+test "a report on three materials, with every option changed" with scenarios {
+  // Ann's answers on wood are only just good enough, so many resamples leave her unserved.
+  study = header
+    + rows_from("Ann", "resin", 0.2)
+    + "Ann,wood,0.6,3,yes\n".repeat(18)
+    + "Ann,wood,0.6,3,no\n".repeat(2)
+    + rows_from("Ann", "paper", 0.8)
+    + rows_guessing("\"B\nob\"", "resin")
+    + rows_guessing("Cy", "resin")
+
+  with_tool(() => {
+    arguments = "- --heights 0.2,0.6,0.8 --share 33 --reliability 85 --resamples 50 --seed 7"
+    expect run_command(arguments, input: study).stdout == """
+      Recommendation: 0.2 mm in resin. It serves 1 of 3 volunteers.
+      That meets the goal in 100% of resamples.
+
+      The goal is to serve 33% of the volunteers, which takes 1 of 3.
+      Served means feeling the line 85% of the time, apart from guesses and slips.
+      The workshop can make 0.2 mm, 0.6 mm, 0.8 mm.
+      A range is the middle 90% of 50 resamples of the trials, with seed 7.
+
+      Materials, best first
+      resin: 0.2 mm, which serves 1 of 3 volunteers.
+        That meets the goal in 100% of resamples.
+        The goal takes 0.2 mm. Range 0.2 mm to 0.2 mm.
+      wood: 0.6 mm, which serves 1 of 3 volunteers.
+        That meets the goal in 70% of resamples. No available height in this material gets to 95%.
+        The goal takes 0.6 mm. Range 0.6 mm to not reached.
+        Counted as not served because they didn't try it: 2.
+        Takes a taller line than resin in 100% of resamples, and a lower one in 0%.
+      paper: 0.8 mm, which serves 1 of 3 volunteers.
+        That meets the goal in 100% of resamples.
+        The goal takes 0.8 mm. Range 0.8 mm to 0.8 mm.
+        Counted as not served because they didn't try it: 2.
+        Takes a taller line than resin in 100% of resamples, and a lower one in 0%.
+
+      Lowest reliable height for each volunteer in resin
+      Ann: 0.2 mm, the lowest that they tried.
+        Range 0.2 mm to 0.2 mm. 20 of 20 right, at 0.2 mm.
+      B\u{fffd}ob: not served, never reached reliable detection.
+        Not reached in nearly all resamples. 10 of 20 right, at 1 mm.
+      Cy: not served, never reached reliable detection.
+        Not reached in nearly all resamples. 10 of 20 right, at 1 mm.
+
+      Lowest reliable height for each volunteer in wood
+      Ann: 0.6 mm, the lowest that they tried.
+        Range 0.6 mm to not reached. 18 of 20 right, at 0.6 mm.
+      B\u{fffd}ob: not served, didn't try it.
+      Cy: not served, didn't try it.
+
+      Lowest reliable height for each volunteer in paper
+      Ann: 0.8 mm, the lowest that they tried.
+        Range 0.8 mm to 0.8 mm. 20 of 20 right, at 0.8 mm.
+      B\u{fffd}ob: not served, didn't try it.
+      Cy: not served, didn't try it.
+
+      """
+  })
+}
+
+test "by default, 80% of the volunteers have to be served" with scenarios {
+  with_tool(() => {
+    expect run_command("study.csv --heights 1").stdout
+      .lines()
+      .has("The goal is to serve 80% of the volunteers, which takes 3 of 3.")
+  })
+}
+
+test "each material's confidence is about its own height" with scenarios {
+  with_tool(() => {
+    lines = run_command("study.csv --heights 0.21,0.4 --share 60").stdout.lines()
+    at = lines.find_where(line => line.starts_with("resin: 0.21 mm")) else panic("it's ranked")
+    expect lines[at + 1] == "  {lines[1]}"
+  })
+}
+
 test "the share, the reliability and the workshop's heights decide the answer" with scenarios {
   with_tool(() => {
     expect first_line("study.csv --heights 0.2,0.4 --share 33")
