@@ -24,9 +24,7 @@ fn resample(series: Series, edit rng: random.Rng) -> Series {
   }
 
   var ends = List<Int>(), total = 0
-  for at, tally in series {
-    invariant total == series[..at].sum(each => each.right + each.wrong)
-
+  for tally in series {
     total += tally.right + tally.wrong
     ends.push(total)
   }

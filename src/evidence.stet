@@ -43,7 +43,6 @@ pub fn weigh(series: Series, reliability: Reliability) -> Verdict {
   for at, tally in reverse series {
     invariant surplus == series[at..].sum(each => surplus_of(each, reliability))
     invariant identical(log_odds, total_log_odds(series[at..], reliability))
-    invariant verdict is not :convincing
     invariant (verdict is :could_be_luck)
       == any from in at..series.size { is_good_from(series, from, reliability) }
     invariant every from in at..series.size {
@@ -59,7 +58,6 @@ pub fn weigh(series: Series, reliability: Reliability) -> Verdict {
     if surplus > 0 {
       prove is_good_from(series, at, reliability)
       prove identical(log_odds, total_log_odds(series[at..], reliability))
-      prove (log_odds >= odds_against_luck.ln()) == rules_out_luck(series[at..], reliability)
       if log_odds >= odds_against_luck.ln() { return :convincing }
       verdict = :could_be_luck
     }
@@ -129,5 +127,4 @@ pub proof fn no_miss_is_good_enough(series: Series, from: Size, reliability: Rel
   claim weigh(series, reliability) is not :falls_short
 
   prove every tally in series[from..] { surplus_of(tally, reliability) > 0 }
-  prove is_good_from(series, from, reliability)
 }

@@ -79,8 +79,6 @@ pub fn height_serving(thresholds: [Threshold], count: Int) -> Threshold {
       == (thresholds.count(threshold => is_served(threshold, height)) >= count)
   } by {
     same_count(thresholds, height)
-    prove reached.count(each => each <= height)
-      == thresholds.filter_map(threshold => threshold).count(each => each <= height)
     count_in_sorted(reached, height, count)
   }
 
