@@ -148,8 +148,8 @@ test "the highest peak is found when it's a steep curve with many slips" {
 }
 
 test "the highest peak is found when a resample's prior puts it far above the tallest line" {
-  prior = Prior { shift: [2.0, -1.5, 0.0] }
-  objective = Objective(answers(2, [(0.1, 5, 5), (0.2, 7, 3)]), prior)
+  prior = Prior { shift: [2.5, -1.5, 0.0] }
+  objective = Objective(answers(2, [(0.1, 5, 5), (0.2, 8, 2)]), prior)
   expect objective.peak(each(Search.all)).score >= objective.score(objective.prior_center)
 }
 
