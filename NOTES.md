@@ -10,6 +10,10 @@
 - **Should uncertainty raise the recommendation?** Here it doesn't: the recommendation comes from
   the trials as they were. The report says how often it held in the resamples, and names a safer
   height when it's shaky.
+- **What if two very different curves fit about equally well?** Here the better one gives the
+  threshold, however narrowly it wins, and the range and the resamples show the doubt. With a few
+  lucky answers on low lines, that can be 0.103 mm where the other curve gives 0.486 mm. Taking the
+  taller of two near ties would be more cautious, but needs a limit for "near".
 - **Can the workshop make the same heights in every material?** Here it can.
 
 ## Rules that must always hold
@@ -19,16 +23,20 @@
    would do.
 3. A volunteer who never reached reliable detection counts in the share, as not served.
 4. Luck isn't taken for touch: the guessing rate is one in the number of tiles, and is never fitted.
+   Answers that fall short of the reliable rate, or that could be luck, give no threshold.
 5. Nobody is said to feel a line lower than any that they tried, or to have reached reliable
    detection only at a height above all that they tried.
 6. Every trial counts once. A row that can't be understood stops the run, and is never skipped.
 7. The same trials and options give the same report, in whatever order the rows come.
+8. The resamples are judged by the same options as the estimate.
 
 ## Other rules
 - Materials with the same height are ranked by how many volunteers it serves, then by the exact
   height that the share needs, and then by name. Those with no height come last, ranked in the same
   way at the tallest available height.
 - A line that's taller than someone's threshold serves them, even if it's taller than any they tried.
+- Answers that only tie with the reliable rate fall short of it.
+- A high `--reliability` takes many trials. At 99, even 20 right out of 20 may give no threshold.
 - A fitted threshold is rounded up to 0.001 mm, but never past the tallest line that was tried.
 - Heights in the file are rounded to six places, and must then be above 0, so a trial with no line is
   refused. The workshop's heights are never rounded: one with more than six places is refused.
