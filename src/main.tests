@@ -329,3 +329,11 @@ test "the printed answer is the spec's, for any panel and any order of rows" wit
     expect 50 < answered < 150
   })
 }
+
+test "ten right answers out of ten serve someone at a low reliability too" with scenarios {
+  with_tool(() => {
+    study = header + "Ann,resin,0.5,2,yes\n".repeat(10)
+    expect first_line("- --heights 0.5 --reliability {each(90, 70, 50)}", study)
+      == "Recommendation: 0.5 mm in resin. It serves 1 of 1 volunteer."
+  })
+}
