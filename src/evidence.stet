@@ -104,7 +104,7 @@ pub spec fn is_convincing(tallies: [Tally], reliability: Reliability) -> Bool {
   }
 }
 
-// Two harms, which are worded without the rules above.
+// Harms, which are worded without the rules above.
 
 // Someone who did no better than guessing at any height is never credited, however many trials
 // they had, and nor is someone who did worse at every height than slips can explain.
@@ -127,4 +127,12 @@ pub proof fn no_miss_is_good_enough(series: Series, from: Size, reliability: Rel
   claim weigh(series, reliability) is not :falls_short
 
   prove every tally in series[from..] { surplus_of(tally, reliability) > 0 }
+}
+
+// Asking for less reliability never turns touch into luck, or into too many misses.
+pub proof fn asking_less_loses_nobody(series: Series, less: Reliability, more: Reliability) {
+  require less <= more
+
+  claim if weigh(series, more) is :convincing { weigh(series, less) is :convincing }
+  claim if weigh(series, less) is :falls_short { weigh(series, more) is :falls_short }
 }

@@ -101,3 +101,17 @@ test "twenty right answers rule out luck, but can't show that a line is felt 99%
   expect evidence.weigh(series, 99) == :convincing
   expect find(series, 99) is :not_reached(:too_many_misses)
 }
+
+test "asking for less reliability never takes a taller line, or loses a threshold" {
+  var rng = random.new(3), served = 0
+  for _ in 0..200 {
+    person = Person { half_mm: 0.04 + 0.6 * rng.float(), steepness: 1.0 + 7.0 * rng.float() }
+    series = person.session(rng.between(2, 6), rng.between(1, 8), edit rng)
+    asked: List<Reliability> = [50, 60, 75, 89, 90, 95, 99]
+    found = asked.map(reliability => find(series, reliability).threshold())
+    for i in 1..found.size { expect not panel.is_lower(found[i], found[i - 1]) }
+    if found[0] is not none { served += 1 }
+  }
+
+  expect served > 100
+}
