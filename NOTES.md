@@ -29,6 +29,7 @@
 6. Every trial counts once. A row that can't be understood stops the run, and is never skipped.
 7. The same trials and options give the same report, in whatever order the rows come.
 8. The resamples are judged by the same options as the estimate.
+9. Asking for less reliability never loses a volunteer, or takes a taller line.
 
 ## Other rules
 - Materials with the same height are ranked by how many volunteers it serves, then by the exact

@@ -24,8 +24,8 @@ fn reliable_rate(tiles: Tiles, reliability: Reliability) -> Int {
   by_touch + by_luck
 }
 
-// Reliable detection has to explain the answers this many times better than guessing does. By
-// Ville's inequality, someone who only guesses then passes at most once in this many sessions.
+// Detection has to explain the answers this many times better than guessing does. README.md says
+// how often someone who only guesses then passes.
 const odds_against_luck = 100.0
 
 fn log_odds_of(tally: Tally, reliability: Reliability) -> F64 {
@@ -35,9 +35,35 @@ fn log_odds_of(tally: Tally, reliability: Reliability) -> F64 {
     + F64(tally.wrong) * ((1.0 - reliable) / (1.0 - guess.chance)).ln()
 }
 
+// A low reliability explains very good answers poorly. So answers that show a higher one count too.
 pub fn weigh(series: Series, reliability: Reliability) -> Verdict {
   claim (result is :falls_short) == not is_good_enough(series, reliability)
   claim (result is :convincing) == is_convincing(series, reliability)
+
+  prove every higher: Reliability {
+    if higher >= reliability and is_good_enough(series, higher) {
+      is_good_enough(series, reliability)
+    }
+  } by {
+    good_enough_for_less(series, reliability, higher)
+  }
+
+  if weigh_at(series, reliability) is :falls_short { return :falls_short }
+  for higher in reliability..100 {
+    invariant every tried: Reliability {
+      if reliability <= tried < higher { not shows(series, tried) }
+    }
+
+    if weigh_at(series, higher) is :convincing { return :convincing }
+  }
+
+  :could_be_luck
+}
+
+// Weighs guessing against feeling the line with just this reliability.
+fn weigh_at(series: Series, reliability: Reliability) -> Verdict {
+  claim (result is :falls_short) == not is_good_enough(series, reliability)
+  claim (result is :convincing) == shows(series, reliability)
 
   var verdict = Verdict.falls_short, surplus: i128 = 0, log_odds = 0.0
   for at, tally in reverse series {
@@ -98,9 +124,30 @@ pub spec fn is_good_enough(tallies: [Tally], reliability: Reliability) -> Bool {
   any from in 0..tallies.size { is_good_from(tallies, from, reliability) }
 }
 
-pub spec fn is_convincing(tallies: [Tally], reliability: Reliability) -> Bool {
+spec fn shows(tallies: [Tally], reliability: Reliability) -> Bool {
   any from in 0..tallies.size {
     is_good_from(tallies, from, reliability) and rules_out_luck(tallies[from..], reliability)
+  }
+}
+
+pub spec fn is_convincing(tallies: [Tally], reliability: Reliability) -> Bool {
+  any higher: Reliability { higher >= reliability and shows(tallies, higher) }
+}
+
+proof fn good_enough_for_less(tallies: [Tally], less: Reliability, more: Reliability) {
+  require less <= more
+
+  claim if is_good_enough(tallies, more) { is_good_enough(tallies, less) }
+
+  prove every tally in tallies { surplus_of(tally, more) <= surplus_of(tally, less) } by {
+    prove rate_to_beat(tally.tiles, less) <= rate_to_beat(tally.tiles, more)
+  }
+
+  prove every from in 0..tallies.size {
+    tallies[from..].sum(each => surplus_of(each, more))
+      <= tallies[from..].sum(each => surplus_of(each, less))
+  } by {
+    sum_le(tallies[from..], each => surplus_of(each, more), each => surplus_of(each, less))
   }
 }
 
@@ -135,4 +182,6 @@ pub proof fn asking_less_loses_nobody(series: Series, less: Reliability, more: R
 
   claim if weigh(series, more) is :convincing { weigh(series, less) is :convincing }
   claim if weigh(series, less) is :falls_short { weigh(series, more) is :falls_short }
+
+  good_enough_for_less(series, less, more)
 }

@@ -14,6 +14,14 @@ test "answers that only tie with the reliable rate fall short" {
 
 // The README's rule in plain arithmetic, with no logarithms, for up to 6 tiles.
 fn plain_verdict(tallies: [Tally], reliability: Int) -> Verdict {
+  for higher in reliability..=99 {
+    if plain_verdict_at(tallies, higher) is :convincing { return :convincing }
+  }
+
+  plain_verdict_at(tallies, reliability)
+}
+
+fn plain_verdict_at(tallies: [Tally], reliability: Int) -> Verdict {
   var verdict = Verdict.falls_short
   for cut in tallies {
     var right = 0, expected = 0, odds = 1.0
@@ -83,4 +91,33 @@ test "of all the ways that a guesser's session can go, at most 1% are convincing
 
   expect credited <= 0.01
   if repeats == 12 { expect credited > 0.0 }
+}
+
+// The chance that a guesser is convincing after any of `trials` guesses. That's their chance in a
+// session where every trial has its own height, which gives the most heights to judge from.
+fn chance_of_ever_convincing(tiles: Tiles, reliability: Reliability, trials: Size) -> F64 {
+  var by_right: List<F64> = [1.0], credited = 0.0  // for those who haven't been convincing yet
+  for done in 1..=trials {
+    var next = List.filled(done + 1, 0.0)
+    for right, chance in by_right {
+      next[right] += chance * (1.0 - 1.0 / F64(tiles))
+      next[right + 1] += chance / F64(tiles)
+    }
+
+    for right in 0..=done {
+      if weigh(answers(tiles, [(1, right, done - right)]), reliability) is :convincing {
+        credited += replace(edit next[right], 0.0)
+      }
+    }
+
+    by_right = next
+  }
+
+  credited
+}
+
+test "with a height for each of 100 trials, a guesser is still seldom convincing" {
+  tiles: Tiles = each(2, 3, 4, 5, 11)
+  (reliability, limit) = each<(Reliability, F64)>((50, 0.0121), (70, 0.01), (90, 0.01))
+  expect 0.0 < chance_of_ever_convincing(tiles, reliability, 100) <= limit
 }
