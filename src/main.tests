@@ -337,3 +337,14 @@ test "ten right answers out of ten serve someone at a low reliability too" with 
       == "Recommendation: 0.5 mm in resin. It serves 1 of 1 volunteer."
   })
 }
+
+test "nobody is said to feel a line half the time that's lower than any they tried" with scenarios {
+  with_tool(() => {
+    study = header + "Ann,resin,0.1,2,yes\n".repeat(4) + "Ann,resin,1,2,yes\n".repeat(20)
+    expect run_command("- --heights 1 --resamples 20", input: study).stdout
+      .lines()
+      .has(
+        "Ann: 0.117 mm. Feels their lowest line at least half the time, and slips on 1% of trials."
+      )
+  })
+}
