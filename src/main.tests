@@ -2,7 +2,7 @@
 import random
 import server/scenarios { CommandResult, run_command }
 import ./height { Height }
-import ./simulated { header, rows_from, rows_guessing }
+import ./simulated { Person, header, rows_from, rows_guessing }
 
 fn with_tool(scene: fn()) {
   rising = "Bob,resin,0.1,4,yes\nBob,resin,0.1,4,no\n".repeat(10) + rows_from("Bob", "resin", 0.4)
@@ -346,5 +346,44 @@ test "nobody is said to feel a line half the time that's lower than any they tri
       .has(
         "Ann: 0.117 mm. Feels their lowest line at least half the time, and slips on 1% of trials."
       )
+  })
+}
+
+// Every number in the text that's followed by "mm".
+fn heights_in(text: Str) -> List<F64> {
+  words = text.words().list()
+  var heights = List<F64>()
+  for i in 1..words.size {
+    if words[i].starts_with("mm") { heights.push(words[i - 1].to_float() else panic("{text}")) }
+  }
+
+  heights
+}
+
+test "every height that's printed for a volunteer is among those that they tried" with scenarios {
+  with_tool(() => {
+    var rng = random.new(1), served = 0
+    tried: List<Height> = [0.0624, 0.1248, 0.2496, 0.4996]
+    for _ in 0..60 {
+      person = Person {
+        half_mm: 0.02 * (3.0 * rng.float()).exp(),
+        steepness: 1.0 + 5.0 * rng.float(),
+      }
+
+      var study: Text = header
+      for mm in tried {
+        for _ in 0..12 {
+          study.add("Ann,resin,{mm},3,{rng.chance(person.chance_right(mm, 3))}\n")
+        }
+      }
+
+      arguments = "- --heights 1 --resamples 20 --reliability {rng.between(50, 95)}"
+      about_ann = run_command(arguments, input: study).stdout.cut_text("\nAnn: ").1
+        else panic("Ann is in the report")
+      for mm in heights_in(about_ann) { expect 0.0624 <= mm <= 0.4996 }
+      if not about_ann.starts_with("not served") { served += 1 }
+    }
+
+    expect served > 30
   })
 }
