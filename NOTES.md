@@ -38,7 +38,8 @@
 - A line that's taller than someone's threshold serves them, even if it's taller than any they tried.
 - Answers that only tie with the reliable rate fall short of it.
 - A high `--reliability` takes many trials. At 99, even 20 right out of 20 may give no threshold.
-- A fitted threshold is rounded up to 0.001 mm, but never past the tallest line that was tried.
+- A fitted threshold is rounded up to 0.001 mm, but never past the tallest line that was tried. So is
+  the height that's felt half the time.
 - Heights in the file are rounded to six places, and must then be above 0, so a trial with no line is
   refused. The workshop's heights are never rounded: one with more than six places is refused.
 - Names and column headings ignore case and the spaces around them. The report uses the spelling

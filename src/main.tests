@@ -49,7 +49,7 @@ test "the whole report" with scenarios {
         Lowest reliable height for each volunteer in resin
         Ann: 0.2 mm, the lowest that they tried.
           Range 0.2 mm to 0.2 mm. 20 of 20 right, at 0.2 mm.
-        Bob: 0.205 mm. Feels 0.118 mm half the time, and slips on 1% of trials.
+        Bob: 0.205 mm. Feels 0.119 mm half the time, and slips on 1% of trials.
           Range 0.137 mm to 0.293 mm. 30 of 40 right, from 0.1 mm to 0.4 mm.
         Cy: not served, never reached reliable detection.
           Not reached in nearly all resamples. 10 of 20 right, at 1 mm.

@@ -114,9 +114,15 @@ fn describe_finding(finding: Finding, tried: Series?) -> Text {
     :reached(height, _) if tried is some(series) and height == series[0].height => {
       "{with_unit(height)}, the lowest that they tried."
     }
-    :reached(height, curve) => {
-      "{with_unit(height)}. Feels {curve.height_felt(0.5).to_fixed(3)} mm half the time, "
-        + "and slips on {(curve.slip * 100.0).to_fixed(0)}% of trials."
+    :reached(height, shape) => {
+      half = if tried is some(series) and shape.half_felt == series[0].height {
+        "their lowest line at least"
+      } else {
+        with_unit(shape.half_felt)
+      }
+
+      "{with_unit(height)}. Feels {half} half the time, "
+        + "and slips on {(shape.slip * 100.0).to_fixed(0)}% of trials."
     }
   }
 }

@@ -1,5 +1,5 @@
 // Turns one volunteer's trials on one material into the lowest height that they feel reliably.
-import ./curve { Curve, Prior, Search }
+import ./curve { Prior, Search }
 import ./evidence { Reliability }
 import ./height { Height, Millimeters }
 import ./panel { Threshold }
@@ -11,7 +11,10 @@ pub type Shortfall =
   | too_many_misses  // Their answers, or their curve, never got to the reliable rate.
   | could_be_luck    // Their answers got there, but in too few trials to rule out guessing.
 
-pub type Finding = reached(Height, Curve) | not_reached(Shortfall)
+// What else a volunteer's curve says. Like a threshold, its height is among those that they tried.
+pub data Shape { half_felt: Height, slip: F64 }
+
+pub type Finding = reached(Height, Shape) | not_reached(Shortfall)
 
 pub fn Finding.threshold(self) -> Threshold {
   claim (result is none) == (self is :not_reached(_))
@@ -60,6 +63,10 @@ pub fn find(
     series.any(tally => tally.height <= height) and series.any(tally => tally.height >= height)
   }
 
+  claim if result is :reached(_, shape) {
+    series[0].height <= shape.half_felt <= series[series.size - 1].height
+  }
+
   claim if not evidence.is_good_enough(series, reliability) {
     result is :not_reached(:too_many_misses)
   }
@@ -87,9 +94,11 @@ pub fn find(
     :convincing => {}
   }
 
-  felt = F64(reliability) / 100.0
+  (lowest, tallest) = (series[0].height, series[series.size - 1].height)
   fitted = curve.fit(series, prior, search)
-  height = within_tried(fitted.height_felt(felt), series[0].height, series[series.size - 1].height)
+  height = within_tried(fitted.height_felt(F64(reliability) / 100.0), lowest, tallest)
     else return :not_reached(:too_many_misses)
-  :reached(height, fitted)
+  half_felt = within_tried(fitted.height_felt(0.5), lowest, tallest)
+    else panic("a line that's felt reliably is felt at least half the time")
+  :reached(height, Shape { half_felt, slip: fitted.slip })
 }
