@@ -387,3 +387,15 @@ test "every height that's printed for a volunteer is among those that they tried
     expect served > 30
   })
 }
+
+test "someone who is unserved without a miss is told apart from someone who missed" with scenarios {
+  with_tool(() => {
+    study = header + "Ann,resin,1,2,yes\n".repeat(20) + rows_guessing("Bob", "resin")
+    lines =
+      run_command("- --heights 1 --reliability 99 --resamples 20", input: study).stdout.lines()
+    expect lines.has("Bob: not served, never reached reliable detection.")
+    expect lines.has(
+      "Ann: not served, good answers, but their curve is reliable only above their tallest line."
+    )
+  })
+}
