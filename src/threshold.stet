@@ -67,9 +67,8 @@ pub fn find(
     series[0].height <= shape.half_felt <= series[series.size - 1].height
   }
 
-  claim if not evidence.is_good_enough(series, reliability) {
-    result is :not_reached(:too_many_misses)
-  }
+  claim (result is :not_reached(:too_many_misses))
+    == not evidence.is_good_enough(series, reliability)
 
   claim if not evidence.is_convincing(series, reliability) { result is :not_reached(_) }
   claim (result is :not_reached(:could_be_luck))
