@@ -95,6 +95,7 @@ table explain(shortfall: Shortfall) -> Str {
   :not_tried       => "didn't try it"
   :too_many_misses => "never reached reliable detection"
   :could_be_luck   => "too few right answers to rule out luck"
+  :above_tried     => "good answers, but their curve is reliable only above their tallest line"
 }
 
 fn describe_trials(series: Series) -> Text {

@@ -8,8 +8,9 @@ import ./trials { Series }
 // Why a volunteer has no threshold.
 pub type Shortfall =
   | not_tried
-  | too_many_misses  // Their answers, or their curve, never got to the reliable rate.
+  | too_many_misses  // Their answers never got to the reliable rate.
   | could_be_luck    // Their answers got there, but in too few trials to rule out guessing.
+  | above_tried      // Their answers were convincing, but their curve gets there too late.
 
 // What else a volunteer's curve says. Like a threshold, its height is among those that they tried.
 pub data Shape { half_felt: Height, slip: F64 }
@@ -96,7 +97,7 @@ pub fn find(
   (lowest, tallest) = (series[0].height, series[series.size - 1].height)
   fitted = curve.fit(series, prior, search)
   height = within_tried(fitted.height_felt(F64(reliability) / 100.0), lowest, tallest)
-    else return :not_reached(:too_many_misses)
+    else return :not_reached(:above_tried)
   half_felt = within_tried(fitted.height_felt(0.5), lowest, tallest)
     else panic("a line that's felt reliably is felt at least half the time")
   :reached(height, Shape { half_felt, slip: fitted.slip })
