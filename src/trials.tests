@@ -154,3 +154,22 @@ test "a series can't be empty or out of order" {
   expect Series.of([tall, low]) is none
   expect Series.of([]) is none
 }
+
+test "commas in the notes don't make a file unreadable in one order of its rows" {
+  heading =
+    "volunteer;material;height_mm;tiles;correct;note (cold, tired, wet, dry, left, right, etc.)\n"
+  (noted, plain) = ("Ann;resin;1;4;y;cold, tired\n".repeat(20), "Ann;resin;1;4;y;\n")
+  expect complaint(heading + plain + noted) == "none"
+  expect complaint(heading + noted + plain) == "none"
+}
+
+test "other columns are ignored, even two with the same name" {
+  expect complaint("volunteer,note,material,height_mm,tiles,correct,Note\nAnn,a,resin,1,2,y,b")
+    == "none"
+}
+
+test "an empty row is ignored, however wide it is, and above the headings too" {
+  (empty, row) = (each(" \n", ",,\n", ",,,,\n", ",,,,,,\n"), "Ann,resin,1,2,y\n")
+  expect complaint(header + row + empty) == "none"
+  expect complaint(empty + header + row) == "none"
+}
