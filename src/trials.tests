@@ -173,3 +173,43 @@ test "an empty row is ignored, however wide it is, and above the headings too" {
   expect complaint(header + row + empty) == "none"
   expect complaint(empty + header + row) == "none"
 }
+
+// Writes the same trials as a person's spreadsheet might: with any separator, the columns in any
+// order among others, and empty rows anywhere.
+fn untidy(tidy: Str, edit rng: random.Rng) -> Text {
+  separator = [",", ";", "\t", "|"][rng.below(4)]
+  notes: List<Text> = [
+    "",
+    "note",
+    "Note",
+    "\"a{separator}b\"",
+    ",;\t|".replace(separator, "").repeat(9),
+  ]
+  var order = List.filled_by(5 + rng.below(4), column => column), file = ""
+  rng.shuffle(edit order)
+  for line in tidy.lines() {
+    while rng.chance(0.2) {
+      file.add(" ".repeat(rng.below(2)) + separator.repeat(rng.below(9)) + "\n")
+    }
+
+    cells = line.split(',').map(cell => "{cell}")
+    var row = List<Text>()
+    for column in order {
+      row.push(if column < 5 { cells[column] } else { notes[rng.below(5)] })
+    }
+
+    file.add(row.join(separator) + "\n")
+  }
+
+  file
+}
+
+test "only the trials in a file decide what's read from it" (
+  first: Row,
+  rest: List<Row>,
+  seed: u64,
+) {
+  var rng = random.new(seed)
+  tidy = file_of(rest + [first])
+  expect read_study(untidy(tidy, edit rng)) == read_study(tidy)
+}
