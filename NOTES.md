@@ -44,8 +44,11 @@
   refused. The workshop's heights are never rounded: one with more than six places is refused.
 - Names and column headings ignore case and the spaces around them. The report uses the spelling
   that sorts first.
-- `correct` is yes or no, y or n, true or false, or 1 or 0. Empty rows are ignored.
-- Cells may be separated by commas, semicolons, tabs or bars. The decimal mark is always a point.
+- `correct` is yes or no, y or n, true or false, or 1 or 0. Empty rows are ignored, even above the
+  headings. Any other row needs as many cells as there are headings.
+- Cells may be separated by commas, semicolons, tabs or bars, whichever the headings use. The
+  decimal mark is always a point.
+- A file that names one of the five columns twice is refused. Other columns may share a name.
 - A percentage of resamples is rounded down, so 100% means all of them.
 - The safer height is looked for only in the same material.
 - An option that's given twice is refused.

@@ -61,18 +61,64 @@ fn read_answer(text: Str) -> Bool? {
   }
 }
 
-fn read_cell<T>(row: csv.Reader, column: Column, parse: fn(Str) -> T?) -> T {
-  cell = row.get(column.name) else fail Problem.missing_column(column)
-  parse(unicode.trim(cell)) else fail Problem.bad_cell(row.line, column, cell)
+// Moves on to the next row that isn't empty. Spreadsheets write an empty one as a line of
+// separators.
+fn next_row(edit rows: csv.Reader) -> Bool {
+  while rows.next() {
+    if not rows.row.all(cell => cell.is_blank()) { return true }
+  }
+
+  false
 }
 
-fn read_trial(row: csv.Reader) -> Trial {
+fn read_headings(edit rows: csv.Reader) -> List<Text>? {
+  if not next_row(edit rows) { return none }
+  rows.row.map(cell => unicode.trim(cell).lower_ascii())
+}
+
+// The separator that splits the headings into the most of the columns. No trial has a say in it, so
+// the order of the rows can't matter.
+fn separator_of(text: Str) -> csv.Separator {
+  separators: List<csv.Separator> = [',', ';', '\t', '|']
+  separators.max_by(separator => {
+    var rows = csv.reader(text, separator)
+    headings = read_headings(edit rows) catch _ { return -1 }
+    Column.all.count(column => headings is some(names) and names.has(column.name))
+  }) else panic("there are four")
+}
+
+// `places` has each column's place in a row, in the order of `Column.all`.
+data Layout { width: Size, places: List<Int> }
+
+fn read_layout(edit rows: csv.Reader) -> Layout {
+  headings = read_headings(edit rows) else fail Problem.no_trials
+  places = Column.all.map(column => {
+    if headings.count(heading => heading == column.name) > 1 {
+      fail csv.ParseError { line: rows.line, kind: :duplicate_column }
+    }
+
+    headings.find(column.name) else fail Problem.missing_column(column)
+  })
+
+  Layout { width: headings.size, places }
+}
+
+fn Layout.read_cell<T>(self, rows: csv.Reader, column: Column, parse: fn(Str) -> T?) -> T {
+  cell = rows.row[@places[Int(column)]]
+  parse(unicode.trim(cell)) else fail Problem.bad_cell(rows.line, column, cell)
+}
+
+fn Layout.read_trial(self, rows: csv.Reader) -> Trial {
+  if rows.row.size != @width {
+    fail csv.ParseError { line: rows.line, kind: :wrong_cell_count }
+  }
+
   Trial {
-    volunteer: read_cell(row, :volunteer, read_name),
-    material: read_cell(row, :material, read_name),
-    height: read_cell(row, :height_mm, height.read_rounded),
-    tiles: read_cell(row, :tiles, text => Tiles.of(try text.to_int())),
-    is_right: read_cell(row, :correct, read_answer),
+    volunteer: @read_cell(rows, :volunteer, read_name),
+    material: @read_cell(rows, :material, read_name),
+    height: @read_cell(rows, :height_mm, height.read_rounded),
+    tiles: @read_cell(rows, :tiles, text => Tiles.of(try text.to_int())),
+    is_right: @read_cell(rows, :correct, read_answer),
   }
 }
 
@@ -125,19 +171,13 @@ fn Ledger.study(self) -> Study {
 }
 
 fn read_ledger(text: Str) -> Ledger {
-  var rows = csv.named_reader(text, csv.guess_separator(text)), ledger = Ledger {}
-  rows.rename_columns(name => unicode.trim(name).lower_ascii())
-  while rows.next() {
-    // Spreadsheets write an empty row as a line of separators.
-    if rows.row.all(cell => cell.is_blank()) { continue }
-    ledger.add(read_trial(rows))
-  }
-
+  var rows = csv.reader(text, separator_of(text)), ledger = Ledger {}
+  layout = read_layout(edit rows)
+  while next_row(edit rows) { ledger.add(layout.read_trial(rows)) }
   ledger
 }
 
 pub fn read_study(text: Str) -> Study {
-  if text.is_blank() { fail Problem.no_trials }
   ledger = read_ledger(text) catch csv.ParseError(e) { fail Problem.not_csv(e) }
   if ledger.tallies.is_empty() { fail Problem.no_trials }
   ledger.study()

@@ -213,3 +213,17 @@ test "only the trials in a file decide what's read from it" (
   tidy = file_of(rest + [first])
   expect read_study(untidy(tidy, edit rng)) == read_study(tidy)
 }
+
+test "a row with too few cells or too many is refused, even if its trial could be read" {
+  start = "volunteer,material,height_mm,tiles,correct,note\n"
+  expect complaint(start + each("Ann,resin,1,2,y", "Ann,resin,1,2,y,a,b", "Ann"))
+    == "line 2: a row has a different number of cells than the header"
+}
+
+test "a missing column is named, whatever the separator and the quotes" {
+  separator = each(",", ";", "\t", "|")
+  expect complaint(`"volunteer","material","height_mm","correct"`.replace(",", separator))
+    == "the first line must name a column called tiles"
+  expect complaint(`"a","b"`.replace(",", separator))
+    == "the first line must name a column called volunteer"
+}
