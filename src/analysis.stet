@@ -22,7 +22,11 @@ pub fn thresholds_of(findings: [Finding]) -> List<Threshold> {
   findings.map(finding => finding.threshold())
 }
 
-pub fn Goal.tallest(self) -> Height { @available.max() else panic("there's at least one height") }
+pub fn Goal.tallest(self) -> Height {
+  claim @available.has(result) and every other in @available { other <= result }
+
+  @available.max() else panic("there's at least one height")
+}
 
 pub fn Goal.height_needed(self, thresholds: [Threshold]) -> Threshold {
   claim every height: Height {
@@ -107,6 +111,26 @@ pub fn rank(study: Study, goal: Goal) -> List<Outcome> {
     if outcome.height is some(height) {
       outcome.served
         == outcome.findings.count(finding => finding is :reached(needed, _) and needed <= height)
+    }
+  }
+
+  // With no height, it's the count at the tallest that can be made.
+  claim every outcome in result {
+    if outcome.height is none {
+      outcome.served == outcome.findings.count(
+        finding => finding is :reached(needed, _) and needed <= goal.tallest()
+      )
+    }
+  }
+
+  // The height that the goal is said to take counts everyone too.
+  claim every outcome in result {
+    every height: Height {
+      panel.is_served(outcome.needed, height) == panel.serves_share(
+        outcome.findings.map(finding => finding.threshold()),
+        height,
+        goal.share,
+      )
     }
   }
 

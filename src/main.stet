@@ -65,6 +65,13 @@ fn estimate(study: Study, goal: Goal, plan: Plan) -> Text {
 
   claim before report.write(_, used_goal, used_plan, _) { used_goal == goal and used_plan == plan }
 
+  // The report is given the ranking as it is, so its first section has the recommendation.
+  claim before report.write(_, _, _, sections) {
+    last analysis.rank returned ranked
+      and sections.size == ranked.size
+      and every i, section in sections { identical(section.outcome, ranked[i]) }
+  }
+
   sections = analysis.rank(study, goal).map(outcome => report.Section {
     outcome,
     uncertainty: uncertainty.measure(study.volunteers, outcome, goal, plan),

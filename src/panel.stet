@@ -16,6 +16,9 @@ pub fn is_served(threshold: Threshold, height: Height) -> Bool {
 
 // Whether `a` is a height, and `b` is a taller one or none.
 pub fn is_lower(a: Height?, b: Height?) -> Bool {
+  claim if a is none { not result }
+  claim if a is some(low) { result == not is_served(b, low) }
+
   a is some(low) and if b is some(high) { low < high } else { true }
 }
 

@@ -17,6 +17,11 @@ pub fn measure(volunteers: [Text], outcome: Outcome, goal: Goal, plan: Plan) -> 
     reliability == goal.reliability and used == plan
   }
 
+  // Each resample's share is of the whole panel, including those that it leaves unserved.
+  claim before Goal.height_needed(used, thresholds) {
+    used == goal and thresholds.size == volunteers.size
+  }
+
   claim result.needed.size == plan.resamples and result.ranges.size == volunteers.size
 
   material = outcome.material
