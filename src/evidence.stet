@@ -139,16 +139,7 @@ proof fn good_enough_for_less(tallies: [Tally], less: Reliability, more: Reliabi
 
   claim if is_good_enough(tallies, more) { is_good_enough(tallies, less) }
 
-  prove every tally in tallies { surplus_of(tally, more) <= surplus_of(tally, less) } by {
-    prove rate_to_beat(tally.tiles, less) <= rate_to_beat(tally.tiles, more)
-  }
-
-  prove every from in 0..tallies.size {
-    tallies[from..].sum(each => surplus_of(each, more))
-      <= tallies[from..].sum(each => surplus_of(each, less))
-  } by {
-    sum_le(tallies[from..], each => surplus_of(each, more), each => surplus_of(each, less))
-  }
+  prove every tally in tallies { surplus_of(tally, more) <= surplus_of(tally, less) }
 }
 
 // Harms, which are worded without the rules above.
