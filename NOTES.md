@@ -14,6 +14,17 @@
   threshold, however narrowly it wins, and the range and the resamples show the doubt. With a few
   lucky answers on low lines, that can be 0.103 mm where the other curve gives 0.486 mm. Taking the
   taller of two near ties would be more cautious, but needs a limit for "near".
+- **Should answers that don't fit the curve count against it?** Here they don't. Someone with 60 of 60
+  at 0.1 mm and 2 of 8 at 0.8 mm (four tiles) gets 0.1 mm, so 0.8 mm is said to serve them. The
+  report could warn of that, or count them as not served at a height that they clearly failed.
+- **Must luck be ruled out at the threshold itself?** Here it's ruled out from some height up, and
+  the curve decides the rest. With two tiles, 4 of 4 at 0.1 mm and 20 of 20 at 1 mm give 0.117 mm,
+  though one guesser in 16 gets those four. The stricter rule would take more trials on low lines.
+- **Do sessions stop at the first long run of right answers?** Here they're taken to have a set
+  length. If they don't, more guessers pass (README.md has figures), and the odds should be raised.
+- **Does the workshop work finer than 0.001 mm?** Here thresholds are rounded up to that before
+  they're compared, so a fitted 0.3172 mm isn't served by 0.3175 mm. Comparing them unrounded would
+  mean printing more places.
 - **Can the workshop make the same heights in every material?** Here it can.
 
 ## Rules that must always hold
@@ -38,6 +49,7 @@
 - A line that's taller than someone's threshold serves them, even if it's taller than any they tried.
 - Answers that only tie with the reliable rate fall short of it.
 - A high `--reliability` takes many trials. At 99, even 20 right out of 20 may give no threshold.
+  The report then says that the answers were good, and the curve is reliable only above them.
 - A fitted threshold is rounded up to 0.001 mm, but never past the tallest line that was tried. So is
   the height that's felt half the time.
 - Heights in the file are rounded to six places, and must then be above 0, so a trial with no line is
