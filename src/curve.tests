@@ -159,7 +159,21 @@ test "any answers at all give a valid curve" (
 ) {
   tallies =
     (rest + [first]).map(((height, tiles, right, wrong)) => Tally { height, tiles, right, wrong })
-  curve = fit(series_of(tallies.sorted_by(tally => tally.height)), search: each(Search.all))
+  expect_valid(fit(series_of(tallies.sorted_by(tally => tally.height)), search: each(Search.all)))
+}
+
+fn expect_valid(curve: Curve) {
   expect curve.midpoint.is_finite() and curve.spread.is_finite() and curve.spread > 0.0
   expect 0.0 <= curve.slip <= max_slip
+}
+
+test "millions of answers that contradict each other give a valid curve" {
+  series = series_of([
+    Tally { height: 0.000001, tiles: 2 },
+    Tally { height: 0.000017, tiles: 2, wrong: 19_141_739 },
+    Tally { height: 0.000079, tiles: 2, right: 397 },
+    Tally { height: 11221654708.963020, tiles: 2, wrong: 53_991_915 },
+    Tally { height: 18155113117.434134, tiles: 3, wrong: 37_252_296 },
+  ])
+  expect_valid(fit(series, search: each(Search.all)))
 }
