@@ -177,3 +177,27 @@ test "millions of answers that contradict each other give a valid curve" {
   ])
   expect_valid(fit(series, search: each(Search.all)))
 }
+
+// Huge counts make the search take its longest steps. Every climb is looked at, since one that
+// goes wrong seldom wins.
+test "however lopsided the answers, every climb ends on a valid curve" {
+  var rng = random.new(1)
+  for _ in 0..300 {
+    tallies = List.filled_by(rng.between(2, 5), _ => {
+      mm = height.read_rounded("{(20.0 * rng.float() - 10.0).exp()}") else panic("it's a height")
+      count: Size = (10).pow(rng.between(0, 9))
+      tally = Tally { height: mm, tiles: rng.between(2, 4) }
+      if rng.chance(0.5) {
+        Tally { ..tally, right: count }
+      } else {
+        Tally { ..tally, wrong: count }
+      }
+    })
+
+    objective = Objective(series_of(tallies.sorted_by(tally => tally.height)), Prior.draw(edit rng))
+    for start in objective.starts(:thorough) {
+      peak = objective.climb(start) else panic("no peak is known")
+      expect_valid(curve_at(peak.point))
+    }
+  }
+}
