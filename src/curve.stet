@@ -172,6 +172,10 @@ const max_steps = 200
 const max_halvings = 20
 const negligible_gain = 1e-6
 
+// A long step can leap to a spread that rounds to 0 or infinity, and no step leads back from there.
+// Short of that, the prior draws the climb back.
+const max_log_spread = 100.0
+
 // Takes a step uphill, halving it until it's an improvement. Returns none at a peak.
 fn Objective.improve(self, from: Candidate) -> Candidate? {
   step = @step(from.point)
@@ -180,7 +184,7 @@ fn Objective.improve(self, from: Candidate) -> Candidate? {
     var point = from.point
     for i in 0..3 { point[i] += length * step[i] }
     next = @candidate(point)
-    if next.score > from.score { return next }
+    if next.score > from.score and point[1].abs() <= max_log_spread { return next }
     length /= 2.0
   }
 
