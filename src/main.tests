@@ -2,7 +2,7 @@
 import random
 import server/scenarios { CommandResult, run_command }
 import ./height { Height }
-import ./simulated { Person, header, rows_from, rows_guessing }
+import ./simulated { Person, answers, header, rows_for, rows_from, rows_guessing }
 
 fn with_tool(scene: fn()) {
   rising = "Bob,resin,0.1,4,yes\nBob,resin,0.1,4,no\n".repeat(10) + rows_from("Bob", "resin", 0.4)
@@ -397,5 +397,33 @@ test "someone who is unserved without a miss is told apart from someone who miss
     expect lines.has(
       "Ann: not served, good answers, but their curve is reliable only above their tallest line."
     )
+  })
+}
+
+test "a range that misses a lone volunteer's estimate isn't blamed on others" with scenarios {
+  with_tool(() => {
+    ann = answers(4, [(0.1, 1, 4), (0.2, 5, 0), (0.4, 4, 1), (0.8, 4, 1)])
+    study = header + rows_for("Ann", "resin", ann)
+    arguments = "- --heights 0.4,0.8 --resamples 20 --seed 36"
+    expect run_command(arguments, input: study) == CommandResult {
+      stdout: """
+        Recommendation: none. No height that the workshop can make serves enough volunteers.
+
+        The goal is to serve 80% of the volunteers, which takes 1 of 1.
+        Served means feeling the line 90% of the time, apart from guesses and slips.
+        The workshop can make 0.4 mm, 0.8 mm.
+        A range is the middle 90% of 20 resamples of the trials, with seed 36.
+
+        Materials, best first
+        resin: none. The tallest height, 0.8 mm, serves 0 of 1 volunteer.
+          Too few reached reliable detection for any height to do. Range 0.154 mm to 0.465 mm.
+          The range misses the estimate, so treat both with caution.
+
+        Lowest reliable height for each volunteer in resin
+        Ann: not served, never reached reliable detection.
+          Range 0.154 mm to 0.465 mm. 14 of 20 right, from 0.1 mm to 0.8 mm.
+
+        """,
+    }
   })
 }

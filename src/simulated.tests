@@ -68,3 +68,14 @@ pub fn rows_from(volunteer: Str, material: Str, lowest: Height) -> Text {
 pub fn rows_guessing(volunteer: Str, material: Str) -> Text {
   "{volunteer},{material},1,2,yes\n{volunteer},{material},1,2,no\n".repeat(10)
 }
+
+// A row for each of the trials.
+pub fn rows_for(volunteer: Str, material: Str, tallies: [Tally]) -> Text {
+  var rows = ""
+  for tally in tallies {
+    start = "{volunteer},{material},{tally.height},{tally.tiles}"
+    rows.add("{start},yes\n".repeat(tally.right) + "{start},no\n".repeat(tally.wrong))
+  }
+
+  rows
+}
