@@ -427,3 +427,41 @@ test "a range that misses a lone volunteer's estimate isn't blamed on others" wi
     }
   })
 }
+
+// Reads a material's estimate and range back from their line. A height that wasn't reached isn't
+// printed, and is above all others.
+fn range_misses_estimate(line: Str) -> Bool {
+  (need, some(range)) = line.cut_text(". ") else panic("{line}")
+  estimate = heights_in(need).first() else F64.infinity()
+  ends = heights_in(range) + [F64.infinity(), F64.infinity()]
+  estimate < ends[0] or estimate > ends[1]
+}
+
+// Nothing works out why a range misses, so the report can't give a cause for any panel.
+test "all that's said of a range follows from its printed figures" with scenarios {
+  with_tool(() => {
+    var rng = random.new(1), missed = 0
+    for seed in 0..100 {
+      var study: Text = header
+      for i in 0..rng.between(1, 8) {
+        person = Person { half_mm: 0.15 + 0.1 * rng.float() }
+        study.add(rows_for("v{i}", "resin", person.session(4, rng.between(2, 5), edit rng)))
+      }
+
+      share = [1, 50, 100][rng.below(3)]
+      arguments = "- --heights 0.4,0.8 --share {share} --resamples 20 --seed {seed}"
+      lines = run_command(arguments, input: study).stdout.lines()
+      at = lines.find_where(line => line.starts_with("  The goal") or line.starts_with("  Too few"))
+        else panic("resin is ranked")
+      if range_misses_estimate(lines[at]) {
+        missed += 1
+        expect lines[at + 1] == "  The range misses the estimate, so treat both with caution."
+        expect lines[at + 2] == ""
+      } else {
+        expect lines[at + 1] == ""
+      }
+    }
+
+    expect 3 <= missed < 50
+  })
+}
