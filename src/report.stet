@@ -71,9 +71,7 @@ fn material_lines(section: Section, goal: Goal) -> List<Text> {
   range = bootstrap.range_of(section.uncertainty.needed)
   lines.push("  {need} {describe_range(range)}")
   if not range.has(outcome.needed) {
-    lines.push(
-      "  The range misses the estimate, as resampling spreads the volunteers further apart."
-    )
+    lines.push("  The range misses the estimate, so treat both with caution.")
   }
 
   untried = outcome.material.series.count(series => series is none)

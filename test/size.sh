@@ -23,8 +23,8 @@ echo "200,000 trials took $(( $(date +%s) - start )) s"
 grep -q '^Recommendation: 0.5 mm in m1\. ' report
 [ "$(grep -o '^m[1-5]:' report | tr -d '\n')" = m1:m2:m3:m4:m5: ]
 
-# With so large a panel, the report has to explain why a range misses its estimate.
-grep -q 'The range misses the estimate' report
+# With so large a panel, a range misses its estimate, and the report has to say so.
+grep -qxF '  The range misses the estimate, so treat both with caution.' report
 
 # The guessers are a tenth of the panel, so no height serves 95% of it.
 "$PROGRAM" trials.csv --heights 4 --share 95 --resamples 20 > report
