@@ -465,3 +465,191 @@ test "all that's said of a range follows from its printed figures" with scenario
     expect 3 <= missed < 50
   })
 }
+
+test "a failed line that counts as serving someone is warned of" with scenarios {
+  with_tool(() => {
+    study = header + rows_for("Ann", "resin", answers(4, [(0.1, 60, 0), (0.8, 2, 6)]))
+    arguments = "- --heights 0.8"
+    expect run_command(arguments, input: study) == CommandResult {
+      stdout: """
+        Recommendation: 0.8 mm in resin. It serves 1 of 1 volunteer.
+        That meets the goal in 86% of resamples. No available height in this material gets to 95%.
+        Warning: Ann missed 6 of 8 trials at 0.8 mm in resin, a height that counts as serving them.
+
+        The goal is to serve 80% of the volunteers, which takes 1 of 1.
+        Served means feeling the line 90% of the time, apart from guesses and slips.
+        The workshop can make 0.8 mm.
+        A range is the middle 90% of 1000 resamples of the trials, with seed 1.
+
+        Materials, best first
+        resin: 0.8 mm, which serves 1 of 1 volunteer.
+          That meets the goal in 86% of resamples. No available height in this material gets to 95%.
+          The goal takes 0.1 mm. Range 0.1 mm to not reached.
+
+        Lowest reliable height for each volunteer in resin
+        Ann: 0.1 mm, the lowest that they tried.
+          Range 0.1 mm to not reached. 62 of 68 right, from 0.1 mm to 0.8 mm.
+
+        """,
+    }
+  })
+}
+
+test "3 misses in 6 get a warning, and 2 in 4 or 3 in 7 don't" with scenarios {
+  with_tool(() => {
+    study = header
+      + rows_for("Ann", "resin", answers(4, [(0.2, 40, 0), (0.8, 3, 3)]))
+      + rows_for("Bo", "resin", answers(4, [(0.2, 40, 0), (0.8, 2, 2)]))
+      + rows_for("Cy", "resin", answers(4, [(0.2, 40, 0), (0.8, 4, 3)]))
+    arguments = "- --heights 0.2,0.8 --resamples 100"
+    expect run_command(arguments, input: study) == CommandResult {
+      stdout: """
+        Recommendation: 0.2 mm in resin. It serves 3 of 3 volunteers.
+        That meets the goal in 88% of resamples. No available height in this material gets to 95%.
+        Warning: Ann missed 3 of 6 trials at 0.8 mm in resin, a height that counts as serving them.
+
+        The goal is to serve 80% of the volunteers, which takes 3 of 3.
+        Served means feeling the line 90% of the time, apart from guesses and slips.
+        The workshop can make 0.2 mm, 0.8 mm.
+        A range is the middle 90% of 100 resamples of the trials, with seed 1.
+
+        Materials, best first
+        resin: 0.2 mm, which serves 3 of 3 volunteers.
+          That meets the goal in 88% of resamples. No available height in this material gets to 95%.
+          The goal takes 0.2 mm. Range 0.2 mm to not reached.
+
+        Lowest reliable height for each volunteer in resin
+        Ann: 0.2 mm, the lowest that they tried.
+          Range 0.2 mm to 0.578 mm. 43 of 46 right, from 0.2 mm to 0.8 mm.
+        Bo: 0.2 mm, the lowest that they tried.
+          Range 0.2 mm to 0.2 mm. 42 of 44 right, from 0.2 mm to 0.8 mm.
+        Cy: 0.2 mm, the lowest that they tried.
+          Range 0.2 mm to 0.2 mm. 44 of 47 right, from 0.2 mm to 0.8 mm.
+
+        """,
+    }
+  })
+}
+
+test "a warning counts all numbers of tiles, even at a height that can't be made" with scenarios {
+  with_tool(() => {
+    study = header
+      + rows_for("Ann", "resin", answers(4, [(0.2, 40, 0), (0.6, 1, 2)]))
+      + rows_for("Ann", "resin", answers(2, [(0.6, 1, 1)]))
+    arguments = "- --heights 0.3,0.5 --resamples 100"
+    expect run_command(arguments, input: study) == CommandResult {
+      stdout: """
+        Recommendation: 0.3 mm in resin. It serves 1 of 1 volunteer.
+        That meets the goal in 93% of resamples. No available height in this material gets to 95%.
+        Warning: Ann missed 3 of 5 trials at 0.6 mm in resin, a height that counts as serving them.
+
+        The goal is to serve 80% of the volunteers, which takes 1 of 1.
+        Served means feeling the line 90% of the time, apart from guesses and slips.
+        The workshop can make 0.3 mm, 0.5 mm.
+        A range is the middle 90% of 100 resamples of the trials, with seed 1.
+
+        Materials, best first
+        resin: 0.3 mm, which serves 1 of 1 volunteer.
+          That meets the goal in 93% of resamples. No available height in this material gets to 95%.
+          The goal takes 0.2 mm. Range 0.2 mm to not reached.
+
+        Lowest reliable height for each volunteer in resin
+        Ann: 0.2 mm, the lowest that they tried.
+          Range 0.2 mm to not reached. 42 of 45 right, from 0.2 mm to 0.6 mm.
+
+        """,
+    }
+  })
+}
+
+test "misses below a threshold, or with no threshold, get no warning" with scenarios {
+  with_tool(() => {
+    study = header
+      + rows_for("Ann", "resin", answers(4, [(0.1, 2, 6), (0.2, 3, 5), (0.4, 8, 0), (0.8, 8, 0)]))
+      + rows_for("Bo", "resin", answers(4, [(0.4, 2, 6), (0.8, 1, 7)]))
+    arguments = "- --heights 0.4,0.8 --share 50 --resamples 100"
+    expect run_command(arguments, input: study) == CommandResult {
+      stdout: """
+        Recommendation: 0.4 mm in resin. It serves 1 of 2 volunteers.
+        That meets the goal in 65% of resamples. To get to 95%, use 0.8 mm.
+
+        The goal is to serve 50% of the volunteers, which takes 1 of 2.
+        Served means feeling the line 90% of the time, apart from guesses and slips.
+        The workshop can make 0.4 mm, 0.8 mm.
+        A range is the middle 90% of 100 resamples of the trials, with seed 1.
+
+        Materials, best first
+        resin: 0.4 mm, which serves 1 of 2 volunteers.
+          That meets the goal in 65% of resamples. To get to 95%, use 0.8 mm.
+          The goal takes 0.365 mm. Range 0.266 mm to 0.548 mm.
+
+        Lowest reliable height for each volunteer in resin
+        Ann: 0.365 mm. Feels 0.244 mm half the time, and slips on 2% of trials.
+          Range 0.266 mm to 0.548 mm. 21 of 32 right, from 0.1 mm to 0.8 mm.
+        Bo: not served, never reached reliable detection.
+          Not reached in nearly all resamples. 3 of 16 right, from 0.4 mm to 0.8 mm.
+
+        """,
+    }
+  })
+}
+
+test "warnings go by material, volunteer and height, even with no recommendation" with scenarios {
+  with_tool(() => {
+    study = header
+      + rows_for("Bo", "resin", answers(4, [(0.2, 40, 0), (0.4, 0, 3)]))
+      + rows_for("Ann", "resin", answers(4, [(0.2, 60, 0), (0.6, 0, 3), (0.8, 1, 3)]).reversed())
+      + rows_for("Cy", "resin", answers(4, [(0.8, 2, 6)]))
+      + rows_for("Ann", "paper", answers(4, [(0.3, 40, 0), (0.5, 1, 3)]))
+    arguments = "- --heights 0.4,0.8 --share 100 --resamples 100"
+    expect run_command(arguments, input: study) == CommandResult {
+      stdout: """
+        Recommendation: none. No height that the workshop can make serves enough volunteers.
+        Warning: Ann missed 3 of 3 trials at 0.6 mm in resin, a height that counts as serving them.
+        Warning: Ann missed 3 of 4 trials at 0.8 mm in resin, a height that counts as serving them.
+        Warning: Bo missed 3 of 3 trials at 0.4 mm in resin, a height that counts as serving them.
+        Warning: Ann missed 3 of 4 trials at 0.5 mm in paper, a height that counts as serving them.
+
+        The goal is to serve 100% of the volunteers, which takes 3 of 3.
+        Served means feeling the line 90% of the time, apart from guesses and slips.
+        The workshop can make 0.4 mm, 0.8 mm.
+        A range is the middle 90% of 100 resamples of the trials, with seed 1.
+
+        Materials, best first
+        resin: none. The tallest height, 0.8 mm, serves 2 of 3 volunteers.
+          Too few reached reliable detection for any height to do. Not reached in nearly all resamples.
+        paper: none. The tallest height, 0.8 mm, serves 1 of 3 volunteers.
+          Too few reached reliable detection for any height to do. Not reached in nearly all resamples.
+          Counted as not served because they didn't try it: 2.
+          Takes a taller line than resin in 0% of resamples, and a lower one in 0%.
+
+        Lowest reliable height for each volunteer in resin
+        Ann: 0.2 mm, the lowest that they tried.
+          Range 0.2 mm to not reached. 61 of 67 right, from 0.2 mm to 0.8 mm.
+        Bo: 0.2 mm, the lowest that they tried.
+          Range 0.2 mm to not reached. 40 of 43 right, from 0.2 mm to 0.4 mm.
+        Cy: not served, never reached reliable detection.
+          Not reached in nearly all resamples. 2 of 8 right, at 0.8 mm.
+
+        Lowest reliable height for each volunteer in paper
+        Ann: 0.3 mm, the lowest that they tried.
+          Range 0.3 mm to not reached. 41 of 44 right, from 0.3 mm to 0.5 mm.
+        Bo: not served, didn't try it.
+        Cy: not served, didn't try it.
+
+        """,
+    }
+  })
+}
+
+test "a warning writes names and heights as the rest of the report does" with scenarios {
+  with_tool(() => {
+    study = header
+      + "\"A\nnn\",\"Re\tsin\",0.1,4,yes\n".repeat(60)
+      + "\"a\nnn\",\"re\tsin\",0.30,4,no\n".repeat(2)
+      + "\"a\nnn\",\"re\tsin\",0.30000000000000004,4,no\n"
+    expect run_command("- --heights 1 --resamples 20", input: study).stdout.lines()[2]
+      == "Warning: A\u{fffd}nn missed 3 of 3 trials at 0.3 mm in Re\u{fffd}sin, "
+        + "a height that counts as serving them."
+  })
+}

@@ -8,6 +8,7 @@ import ./panel
 import ./threshold { Finding, Shortfall }
 import ./trials { Series, Study }
 import ./uncertainty { Uncertainty }
+import ./warnings { Score }
 
 // All that's known of one material.
 pub data Section { outcome: Outcome, uncertainty: Uncertainty }
@@ -33,6 +34,23 @@ fn describe_confidence(height: Height, resampled: Uncertainty, goal: Goal) -> Te
     else return "{held} No available height in this material gets to {wanted}."
 
   if safe <= height { held } else { "{held} To get to {wanted}, use {with_unit(safe)}." }
+}
+
+fn warning(volunteer: Str, material: Str, score: Score) -> Text {
+  "Warning: {printable(volunteer)} missed {score.missed} of {score.total} trials "
+    + "at {with_unit(score.height)} in {printable(material)}, a height that counts as serving them."
+}
+
+fn warning_lines(volunteers: [Text], outcome: Outcome) -> List<Text> {
+  var lines = List<Text>()
+  for i, name in volunteers {
+    series = outcome.material.series[i] else continue
+    for score in warnings.failed_lines(series, outcome.findings[i].threshold()) {
+      lines.push(warning(name, outcome.material.name, score))
+    }
+  }
+
+  lines
 }
 
 fn describe_range(range: Range) -> Text {
@@ -147,6 +165,10 @@ pub fn write(study: Study, goal: Goal, plan: Plan, sections: [Section]) -> Text 
   var lines: List<Text> = [recommendation(best.outcome)]
   if best.outcome.height is some(height) {
     lines.push(describe_confidence(height, best.uncertainty, goal))
+  }
+
+  for section in sections {
+    lines.append(warning_lines(study.volunteers, section.outcome))
   }
 
   lines.push("")
