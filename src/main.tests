@@ -653,3 +653,63 @@ test "a warning writes names and heights as the rest of the report does" with sc
         + "a height that counts as serving them."
   })
 }
+
+// The rule for warnings, by counting the file's rows. The thresholds, and the order of the
+// materials and the volunteers, are read from the rest of the report.
+fn plain_warnings(study: Str, printed: Str) -> List<Text> {
+  var expected = List<Text>()
+  paragraphs = printed.split_text("Lowest reliable height for each volunteer in ").list()
+  for paragraph in paragraphs[1..] {
+    material = paragraph.lines()[0]
+    for line in paragraph.lines() {
+      (name, some(finding)) = line.cut(':') else continue
+      threshold_mm = heights_in(finding).first() else continue
+      for mm in simulated.ladder {
+        rows = study.lines().filter(row => row.starts_with("{name},{material},{mm},"))
+        missed = rows.count(row => row.ends_with(",no"))
+        if F64(mm) >= threshold_mm and missed >= 3 and missed >= rows.size - missed {
+          expected.push(
+            "Warning: {name} missed {missed} of {rows.size} trials at {F64(mm)} mm in {material}, "
+              + "a height that counts as serving them."
+          )
+        }
+      }
+    }
+  }
+
+  expected
+}
+
+test "the printed warnings are those that the file's rows call for, on any panel" with scenarios {
+  with_tool(() => {
+    var rng = random.new(1), warned = 0
+    for _ in 0..40 {
+      var rows = List<Text>()
+      for material in ["paper", "resin"] {
+        for name in ["Ann", "bo", "Cy"] {
+          person = Person { half_mm: 0.02 + 0.1 * rng.float() }
+          for tiles in [3, 4] {
+            if rng.chance(0.3) { continue }
+            session = person.uneven_session(tiles, 0.25, edit rng)
+            for row in rows_for(name, material, session).lines() { rows.push(row) }
+          }
+        }
+      }
+
+      rng.shuffle(edit rows)
+      study = header + rows.join("\n")
+      goal = "--heights 0.2,0.5 --share {rng.between(1, 100)} --reliability {rng.between(50, 90)}"
+      result = run_command("- {goal} --resamples 20", input: study)
+      expect result.exit_code == 0 and result.stderr == ""
+
+      expected = plain_warnings(study, result.stdout)
+      opening = result.stdout.cut_text("\n\n").0.lines().map(line => "{line}")
+      answer_size = if opening[0] == no_recommendation { 1 } else { 2 }
+      expect opening[answer_size..] == expected
+      expect result.stdout.count("Warning") == expected.size
+      if not expected.is_empty() { warned += 1 }
+    }
+
+    expect 10 < warned < 35
+  })
+}
