@@ -52,8 +52,6 @@ pub fn failed_lines(series: Series, threshold: Threshold) -> List<Score> {
     if panel.is_served(threshold, height) and only_guessed(series, height) {
       result.any(score => score.height == height)
     }
-  } by {
-    guessing_misses_half(series, height)
   }
 
   scores_of(series).filter(score => panel.is_served(threshold, score.height) and score.is_failed())
@@ -93,15 +91,5 @@ spec fn is_rising(scores: [Score]) -> Bool {
 spec fn only_guessed(tallies: [Tally], height: Height) -> Bool {
   right_at(tallies, height) + wrong_at(tallies, height) >= 5 and every tally in tallies {
     if tally.height == height { tally.right * tally.tiles <= tally.right + tally.wrong }
-  }
-}
-
-proof fn guessing_misses_half(tallies: [Tally], height: Height) {
-  require only_guessed(tallies, height)
-
-  claim right_at(tallies, height) <= wrong_at(tallies, height)
-
-  prove every tally in tallies {
-    if tally.height == height { tally.right <= tally.wrong }
   }
 }
