@@ -4,23 +4,24 @@
 None.
 
 ## Rules that must always hold
-1. The recommendation is a height that the workshop can make, or none.
-2. At least the chosen share of the volunteers can reliably feel the recommended height, and no
-   lower height that the workshop can make would do, in any material. It's none only if no height
-   would do.
+1. Every line that the report offers, as the recommendation, a material's height or a safer choice,
+   is one that the workshop makes in that very material, and serves the share.
+2. No line that's lower than the recommendation, and that the workshop makes, would serve the share,
+   in any material. The recommendation is none only if no line would.
 3. A volunteer who never reached reliable detection counts in the share, as not served.
 4. Luck isn't taken for touch: the guessing rate is one in the number of tiles, and is never fitted.
    Answers that fall short of the reliable rate, or that could be luck, give no threshold.
 5. Nobody is said to feel a line lower than any that they tried, or to have reached reliable
    detection only at a height above all that they tried.
 6. Every trial counts once. A row that can't be understood stops the run, and is never skipped.
-7. The same trials and options give the same report, in whatever order the rows come.
+7. The same trials and options give the same report, in whatever order either file's rows come.
 8. The resamples are judged by the same options as the estimate.
 9. Asking for less reliability never loses a volunteer, or takes a taller line.
 10. The report warns, just once, whenever someone missed at least 3 and at least half of their trials
     at a height that counts as serving them, and never otherwise. Its counts are those in the file.
 11. Answers that don't fit the curve get that warning, and nothing more. It changes no threshold,
     count, resample, recommendation or exit code.
+12. The workshop's list never changes who counts in the share, or any threshold, range or resample.
 
 ## Other rules
 - "Reliably" is 90% of the time by default, apart from guesses and slips.
@@ -31,10 +32,15 @@ None.
 - Luck is ruled out from some height up, and need not be at the threshold itself.
 - Sessions have a length that's set beforehand, and the odds against luck are 100 to 1.
 - Answers that pass at a higher reliability pass at a lower one.
-- `--heights` applies to every material.
+- `--heights` applies to every material, and `--workshop` gives each its own heights. Exactly one of
+  them is required. The trials and the workshop's list can't both come from standard input.
+- The workshop's list is read by the same rules as the trials, and before them. If it's unreadable,
+  empty or wrong, even in a material that nobody tried, the exit code is 2. Repeats count once.
 - Materials with the same height are ranked by how many volunteers it serves, then by the exact
-  height that the share needs, and then by name. Those with no height come last, ranked in the same
-  way at the tallest available height.
+  height that the share needs, and then by name. Those with no height come next, ranked in the same
+  way, each at its own tallest height. Those that the workshop doesn't make come last, ranked by the
+  exact height and then by name.
+- A material that's only in the trials, or only in the workshop's list, gets a note.
 - A line that's taller than someone's threshold serves them, even if it's taller than any they tried.
 - Answers that only tie with the reliable rate fall short of it.
 - A high `--reliability` takes many trials. At 99, even 20 right out of 20 may give no threshold.
@@ -44,12 +50,15 @@ None.
 - Heights in the file are rounded to six places, and must then be above 0, so a trial with no line is
   refused. The workshop's heights are never rounded: one with more than six places is refused.
 - Names and column headings ignore case and the spaces around them. The report uses the spelling
-  that sorts first.
+  that sorts first, which for a tried material is among those in the trials.
 - `correct` is yes or no, y or n, true or false, or 1 or 0. Empty rows are ignored, even above the
   headings. Any other row needs as many cells as there are headings.
 - Cells may be separated by commas, semicolons, tabs or bars, whichever the headings use. The
   decimal mark is always a point.
-- A file that names one of the five columns twice is refused. Other columns may share a name.
+- A file that names one of its required columns twice is refused. Other columns may share a name.
 - A percentage of resamples is rounded down, so 100% means all of them.
-- The safer height is looked for only in the same material.
+- The safer height is looked for in the same material. Only if the recommended material has none
+  does the opening paragraph look in the others, even when one of those has a lower safe line. It
+  names the lowest that serves the share and meets the goal in 95% of its material's resamples. A tie
+  goes to the better ranked material.
 - An option that's given twice is refused.
