@@ -1,0 +1,118 @@
+// The rules for reading a CSV file that someone saved from a spreadsheet.
+import csv
+import unicode
+
+pub table Column | heading: Str | expected: Str {
+  volunteer      | "volunteer"  | "a name"
+  material       | "material"   | "a name"
+  tried_height   | "height_mm"  | "a number above 0, such as 0.25"
+  tiles          | "tiles"      | "a whole number, 2 or more"
+  correct        | "correct"    | "yes or no (or y or n, true or false, 1 or 0)"
+}
+
+pub type Problem =
+  | not_csv(csv.ParseError)
+  | missing_column(Column)
+  | bad_cell(line: Int, column: Column, found: Text)
+  | no_trials
+
+pub fn Problem.message(self) -> Text {
+  match self {
+    :not_csv(e) => "line {e.line}: {e.kind.message()}"
+    :missing_column(column) => "the first line must name a column called {column.heading}"
+    :bad_cell(line, column, found) => {
+      "line {line}: {column.heading} must be {column.expected}, but it's \"{found}\""
+    }
+    :no_trials => "there are no trials"
+  }
+}
+
+// Moves on to the next row that isn't empty. Spreadsheets write an empty one as a line of
+// separators.
+fn next_row(edit rows: csv.Reader) -> Bool {
+  while rows.next() {
+    if not rows.row.all(cell => cell.is_blank()) { return true }
+  }
+
+  false
+}
+
+fn read_headings(edit rows: csv.Reader) -> List<Text>? {
+  if not next_row(edit rows) { return none }
+  rows.row.map(cell => unicode.trim(cell).lower_ascii())
+}
+
+// The separator that splits the headings into the most of the columns. No other row has a say in
+// it, so the order of the rows can't matter.
+fn separator_of(text: Str, columns: [Column]) -> csv.Separator {
+  separators: List<csv.Separator> = [',', ';', '\t', '|']
+  separators.max_by(separator => {
+    var rows = csv.reader(text, separator)
+    headings = read_headings(edit rows) catch _ { return -1 }
+    columns.count(column => headings is some(names) and names.has(column.heading))
+  }) else panic("there are four")
+}
+
+// Returns each column's place in a row, in the order of `Column.all`, or none if it isn't wanted.
+fn places_of(wanted: [Column], headings: [Text], line: Size) -> List<Int?> {
+  var places = List<Int?>.filled(Column.all.size, none)
+  for column in wanted {
+    if headings.count(heading => heading == column.heading) > 1 {
+      fail csv.ParseError { line, kind: :duplicate_column }
+    }
+
+    place = headings.find(column.heading) else fail Problem.missing_column(column)
+    places[Int(column)] = place
+  }
+
+  places
+}
+
+// The row that `reader` has got to.
+pub type Row { reader: read csv.Reader, places: [Int?] }
+
+pub fn Row.read_cell<T>(self, column: Column, parse: fn(Str) -> T?) -> T {
+  place = @places[Int(column)] else panic("each_row was given this column")
+  cell = @reader.row[place]
+  parse(unicode.trim(cell)) else fail Problem.bad_cell(@reader.line, column, cell)
+}
+
+// Passes on each row below the headings, apart from the empty ones.
+pub fn each_row(text: Str, columns: [Column], handle: fn(Row) fails Problem) {
+  var rows = csv.reader(text, separator_of(text, columns))
+  {
+    headings = read_headings(edit rows) else return
+    places = places_of(columns, headings, rows.line)
+    while next_row(edit rows) {
+      if rows.row.size != headings.size {
+        fail csv.ParseError { line: rows.line, kind: :wrong_cell_count }
+      }
+
+      handle(Row { reader: rows, places })
+    }
+  } catch csv.ParseError(e) {
+    fail Problem.not_csv(e)
+  }
+}
+
+pub fn read_name(text: Str) -> Text? {
+  if text.is_empty() { none } else { text }
+}
+
+// The names that have been seen, by a key that ignores case.
+pub type Names { spellings: Map<Text, Text> }
+
+pub fn Names.new() -> Names { Names { spellings: Map() } }
+
+// Returns the name's key. The spelling that's kept is the first alphabetically, and not the first
+// in the file, so that the order of the rows doesn't matter.
+pub fn Names.add(edit self, name: Str) -> Text {
+  key = unicode.name_key(name)
+  edit spelling = @spellings.get_or_insert(key, name)
+  if name < spelling { spelling = name }
+  key
+}
+
+pub fn Names.in_order(self) -> List<MapEntry<Text, Text>> {
+  @spellings.entry_list().sorted_by(entry => entry.key[..])
+}
