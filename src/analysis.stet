@@ -5,8 +5,7 @@ import ./height { Height }
 import ./panel { Share, Threshold, is_lower }
 import ./threshold { Finding }
 import ./trials { Material, Series, Study }
-
-pub type Heights = List<Height> where it.size > 0
+import ./workshop { Heights }
 
 pub data Goal { available: Heights, share: Share, reliability: Reliability }
 

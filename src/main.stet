@@ -2,7 +2,7 @@
 import cli
 import io
 import system
-import ./analysis { Goal, Heights }
+import ./analysis { Goal }
 import ./bootstrap { Plan, Resamples }
 import ./evidence { Reliability }
 import ./height
@@ -10,6 +10,7 @@ import ./panel { Share }
 import ./report
 import ./trials { Study }
 import ./uncertainty
+import ./workshop { Heights }
 
 // Recommends the lowest raised line that enough volunteers can reliably feel.
 // TRIALS is a CSV file with a row for each trial, or - for standard input.
@@ -42,9 +43,7 @@ HeightList is FromText {
   fn read(text: Str) -> HeightList? {
     var heights = List<height.Height>()
     for word in text.split(',') { heights.push(try height.read_exact(word.trim())) }
-    heights.sort()
-    heights.dedup()
-    HeightList { heights: try Heights.of(heights) }
+    HeightList { heights: try workshop.heights_of(heights) }
   }
 }
 

@@ -6,6 +6,7 @@ pub table Column | heading: Str | expected: Str {
   volunteer      | "volunteer"  | "a name"
   material       | "material"   | "a name"
   tried_height   | "height_mm"  | "a number above 0, such as 0.25"
+  made_height    | "height_mm"  | "a number above 0 with up to six places, such as 0.25"
   tiles          | "tiles"      | "a whole number, 2 or more"
   correct        | "correct"    | "yes or no (or y or n, true or false, 1 or 0)"
 }
@@ -15,6 +16,7 @@ pub type Problem =
   | missing_column(Column)
   | bad_cell(line: Int, column: Column, found: Text)
   | no_trials
+  | no_lines
 
 pub fn Problem.message(self) -> Text {
   match self {
@@ -24,6 +26,7 @@ pub fn Problem.message(self) -> Text {
       "line {line}: {column.heading} must be {column.expected}, but it's \"{found}\""
     }
     :no_trials => "there are no trials"
+    :no_lines => "there are no lines that can be made"
   }
 }
 
