@@ -5,13 +5,14 @@ import ./height { Height }
 import ./panel { Share, Threshold, is_lower }
 import ./threshold { Finding }
 import ./trials { Material, Series, Study }
-import ./workshop { Heights }
+import ./workshop { Workshop }
 
-pub data Goal { available: Heights, share: Share, reliability: Reliability }
+pub data Goal { share: Share, reliability: Reliability }
 
 pub data Outcome {
   material: Material,
   findings: List<Finding>,  // one for each volunteer in the study
+  available: List<Height>,  // what the workshop makes in this material, which may be nothing
   height: Height?,          // the lowest available height that serves the share
   served: Size,             // how many that serves, or the tallest available height if there's none
   needed: Threshold,        // the height that the share needs, whether or not it can be made
@@ -21,10 +22,14 @@ pub fn thresholds_of(findings: [Finding]) -> List<Threshold> {
   findings.map(finding => finding.threshold())
 }
 
-pub fn Goal.tallest(self) -> Height {
-  claim @available.has(result) and every other in @available { other <= result }
+// Returns none if the workshop doesn't make the material.
+pub fn Outcome.tallest(self) -> Height? {
+  claim (result is none) == @available.is_empty()
+  claim if result is some(top) {
+    @available.has(top) and every other in @available { other <= top }
+  }
 
-  @available.max() else panic("there's at least one height")
+  @available.max()
 }
 
 pub fn Goal.height_needed(self, thresholds: [Threshold]) -> Threshold {
@@ -50,22 +55,24 @@ spec fn is_supported(finding: Finding, tried: Series?, reliability: Reliability)
     and series.any(tally => tally.height >= height)
 }
 
-// The outcome is about every volunteer, and its height is the right one for their thresholds.
-spec fn is_judged(outcome: Outcome, goal: Goal) -> Bool {
+// The outcome is about every volunteer, and its height is the right one for their thresholds,
+// among those that the workshop makes in its material.
+spec fn is_judged(outcome: Outcome, workshop: Workshop, goal: Goal) -> Bool {
   outcome.findings.size == outcome.material.series.size
     and every i, finding in outcome.findings {
       is_supported(finding, outcome.material.series[i], goal.reliability)
     }
+    and outcome.available == workshop.heights_in(outcome.material.name)
     and panel.is_lowest_serving(
       outcome.height,
       outcome.findings.map(finding => finding.threshold()),
-      goal.available,
+      outcome.available,
       goal.share,
     )
 }
 
-fn judge(material: Material, goal: Goal) -> Outcome {
-  claim is_judged(result, goal) and identical(result.material, material)
+fn judge(material: Material, workshop: Workshop, goal: Goal) -> Outcome {
+  claim is_judged(result, workshop, goal) and identical(result.material, material)
   claim every i, tried in material.series {
     if tried is some(series) {
       result.findings[i].threshold() == threshold.find(series, goal.reliability).threshold()
@@ -77,32 +84,37 @@ fn judge(material: Material, goal: Goal) -> Outcome {
   })
 
   thresholds = thresholds_of(findings)
-  height = panel.lowest_serving(thresholds, goal.available, goal.share)
+  available = workshop.heights_in(material.name)
+  height = panel.lowest_serving(thresholds, available, goal.share)
+  counted_at = height else available.max()
   Outcome {
     material,
     findings,
+    available,
     height,
-    served: panel.count_served(thresholds, height else goal.tallest()),
+    served: if counted_at is some(line) { panel.count_served(thresholds, line) } else { 0 },
     needed: goal.height_needed(thresholds),
   }
 }
 
-// The lower height wins, then the one that serves more people, then the one with more to spare.
+// The lower height wins, then the one that serves more people, then the one with more to spare. A
+// material that the workshop doesn't make serves nobody, and loses to any that it does make.
 fn Outcome.beats(self, other: Outcome) -> Bool {
+  if @available.is_empty() != other.available.is_empty() { return other.available.is_empty() }
   if @height != other.height { return is_lower(@height, other.height) }
   if @served != other.served { return @served > other.served }
   is_lower(@needed, other.needed)
 }
 
 // Returns an outcome for each material, best first. The first one's height is the recommendation.
-pub fn rank(study: Study, goal: Goal) -> List<Outcome> {
+pub fn rank(study: Study, workshop: Workshop, goal: Goal) -> List<Outcome> {
   claim result.size == study.materials.size
   claim every material in study.materials {
     any outcome in result { identical(outcome.material, material) }
   }
 
   claim every outcome in result {
-    is_judged(outcome, goal) and outcome.findings.size == study.volunteers.size
+    is_judged(outcome, workshop, goal) and outcome.findings.size == study.volunteers.size
   }
 
   // The count that the report gives is the true one, and it breaks a tie between heights.
@@ -115,10 +127,9 @@ pub fn rank(study: Study, goal: Goal) -> List<Outcome> {
 
   // With no height, it's the count at the tallest that can be made.
   claim every outcome in result {
-    if outcome.height is none {
-      outcome.served == outcome.findings.count(
-        finding => finding is :reached(needed, _) and needed <= goal.tallest()
-      )
+    if outcome.height is none and outcome.tallest() is some(tallest) {
+      outcome.served
+        == outcome.findings.count(finding => finding is :reached(needed, _) and needed <= tallest)
     }
   }
 
@@ -151,7 +162,7 @@ pub fn rank(study: Study, goal: Goal) -> List<Outcome> {
     if outcome.height is some(other) { result[0].height is some(best) and best <= other }
   }
 
-  var outcomes = study.materials.map(material => judge(material, goal))
+  var outcomes = study.materials.map(material => judge(material, workshop, goal))
   outcomes.sort_with((a, b) => a.beats(b))
   outcomes
 }

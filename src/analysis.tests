@@ -1,10 +1,15 @@
 import ./simulated { header, rows_from, rows_guessing }
 
-fn ranking(rows: [Text], share: Share) -> List<(Text, Height?, Size)> {
-  goal = Goal { available: [0.6, 0.2, 0.4], share, reliability: 90 }
-  rank(trials.read_study(header + rows.join("")), goal)
+fn ranking_in(made: Workshop, rows: [Text], share: Share) -> List<(Text, Height?, Size)> {
+  rank(trials.read_study(header + rows.join("")), made, Goal { share, reliability: 90 })
     .map(outcome => (outcome.material.name, outcome.height, outcome.served))
 }
+
+fn ranking(rows: [Text], share: Share) -> List<(Text, Height?, Size)> {
+  ranking_in(:any_material([0.6, 0.2, 0.4]), rows, share)
+}
+
+fn making(lines: Str) -> Workshop { workshop.read_list("material,height_mm\n" + lines) }
 
 test "the material with the lowest height comes first, and one with none comes last" {
   rows = [rows_from("Ann", "a", 0.7), rows_from("Ann", "b", 0.5), rows_from("Ann", "c", 0.3)]
@@ -35,4 +40,34 @@ test "a volunteer who only guessed still counts" {
 test "a material doesn't win by being tried only by the keenest volunteer" {
   rows = [rows_from("Ann", "a", 0.1), rows_from("Ann", "b", 0.3), rows_from("Bob", "b", 0.5)]
   expect ranking(rows, 100) == [("b", 0.6, 2), ("a", none, 1)]
+}
+
+test "a material's height comes from its own list" {
+  rows = [rows_from("Ann", "a", 0.35), rows_from("Ann", "b", 0.5)]
+  expect ranking_in(making("a,0.3\na,0.8\nB,0.4\nB,0.6"), rows, 100)
+    == [("b", 0.6, 1), ("a", 0.8, 1)]
+}
+
+test "materials with no height are each counted at their own tallest" {
+  rows = [rows_from("Ann", "a", 0.2), rows_from("Ann", "b", 0.4), rows_guessing("Bob", "b")]
+  expect ranking_in(making("a,0.1\nb,0.3\nb,0.4"), rows, 100) == [("b", none, 1), ("a", none, 0)]
+}
+
+test "materials that aren't made come last, by exact need and then by name" {
+  rows = [
+    rows_guessing("Ann", "a"),
+    rows_from("Ann", "b", 0.3),
+    rows_from("Ann", "C", 0.3),
+    rows_from("Bob", "C", 0.3),
+    rows_from("Ann", "d", 0.1),
+    rows_guessing("Ann", "e"),
+  ]
+  expect ranking_in(making("e,1\nuntried,1"), rows, 50)
+    == [("e", none, 0), ("d", none, 0), ("b", none, 0), ("C", none, 0), ("a", none, 0)]
+}
+
+test "someone who only tried a material that isn't made still counts" {
+  rows = [rows_from("Ann", "a", 0.1), rows_from("Bob", "b", 0.1)]
+  expect ranking_in(making("a,1"), rows, 50) == [("a", 1, 1), ("b", none, 0)]
+  expect ranking_in(making("a,1"), rows, 51) == [("a", none, 1), ("b", none, 0)]
 }

@@ -10,7 +10,7 @@ import ./panel { Share }
 import ./report
 import ./trials { Study }
 import ./uncertainty
-import ./workshop { Heights }
+import ./workshop { Heights, Workshop }
 
 // Recommends the lowest raised line that enough volunteers can reliably feel.
 // TRIALS is a CSV file with a row for each trial, or - for standard input.
@@ -55,36 +55,41 @@ fn stop(code: u8, message: Str) -> u8 {
   io.report(code, "touch-threshold: {system.unquoted_line(message)}")
 }
 
-fn estimate(study: Study, goal: Goal, plan: Plan) -> Text {
+fn estimate(study: Study, made: Workshop, goal: Goal, plan: Plan) -> Text {
   // The estimates, the resamples and the report all have the same options.
-  claim before analysis.rank(_, used) { used == goal }
+  claim before analysis.rank(_, used_workshop, used_goal) {
+    identical(used_workshop, made) and used_goal == goal
+  }
+
   claim before uncertainty.measure(_, _, used_goal, used_plan) {
     used_goal == goal and used_plan == plan
   }
 
-  claim before report.write(_, used_goal, used_plan, _) { used_goal == goal and used_plan == plan }
+  claim before report.write(_, used_workshop, used_goal, used_plan, _) {
+    identical(used_workshop, made) and used_goal == goal and used_plan == plan
+  }
 
   // The report is given the ranking as it is, so its first section has the recommendation.
-  claim before report.write(_, _, _, sections) {
+  claim before report.write(_, _, _, _, sections) {
     last analysis.rank returned ranked
       and sections.size == ranked.size
       and every i, section in sections { identical(section.outcome, ranked[i]) }
   }
 
-  sections = analysis.rank(study, goal).map(outcome => report.Section {
+  sections = analysis.rank(study, made, goal).map(outcome => report.Section {
     outcome,
-    uncertainty: uncertainty.measure(study.volunteers, outcome, goal, plan),
+    uncertainty: uncertainty.measure(study.volunteers, outcome.material, goal, plan),
   })
 
-  report.write(study, goal, plan, sections)
+  report.write(study, made, goal, plan, sections)
 }
 
 fn read_options() -> Options { cli.read<Options>("touch-threshold", reject_repeats: true) }
 
 fn main() -> u8 {
-  claim before estimate(_, goal, plan) {
+  claim before estimate(_, made, goal, plan) {
     last read_options returned options
-      and goal.available == options.heights.heights
+      and made == :any_material(options.heights.heights)
       and goal.share == options.share
       and goal.reliability == options.reliability
       and plan.resamples == options.resamples
@@ -100,14 +105,9 @@ fn main() -> u8 {
   text = bytes.utf8() else return stop(bad_trials, "the trials must be saved as UTF-8 text")
   study = trials.read_study(text) catch problem { return stop(bad_trials, problem.message()) }
 
-  goal = Goal {
-    available: options.heights.heights,
-    share: options.share,
-    reliability: options.reliability,
-  }
-
+  goal = Goal { share: options.share, reliability: options.reliability }
   plan = Plan { resamples: options.resamples, seed: options.seed }
-  io.write_stdout(estimate(study, goal, plan)) catch e {
+  io.write_stdout(estimate(study, :any_material(options.heights.heights), goal, plan)) catch e {
     return stop(output_lost, "the report is incomplete: {e}")
   }
 

@@ -9,6 +9,7 @@ import ./threshold { Finding, Shortfall }
 import ./trials { Series, Study }
 import ./uncertainty { Uncertainty }
 import ./warnings { Score }
+import ./workshop { Workshop }
 
 // All that's known of one material.
 pub data Section { outcome: Outcome, uncertainty: Uncertainty }
@@ -27,10 +28,11 @@ fn recommendation(best: Outcome) -> Text {
   "Recommendation: {with_unit(height)} in {printable(best.material.name)}. It {serves(best)}."
 }
 
-fn describe_confidence(height: Height, resampled: Uncertainty, goal: Goal) -> Text {
+fn describe_confidence(height: Height, section: Section) -> Text {
+  resampled = section.uncertainty
   held = "That meets the goal in {resampled.percent_meeting_goal(height)}% of resamples."
   wanted = "{uncertainty.safe_percent}%"
-  safe = resampled.safe_height(goal)
+  safe = resampled.safe_height(section.outcome.available)
     else return "{held} No available height in this material gets to {wanted}."
 
   if safe <= height { held } else { "{held} To get to {wanted}, use {with_unit(safe)}." }
@@ -59,25 +61,46 @@ fn describe_range(range: Range) -> Text {
   "Range {with_unit(low)} to {with_unit(high)}."
 }
 
-fn setting_lines(goal: Goal, plan: Plan, panel_size: Size) -> List<Text> {
-  quorum = panel.quorum(panel_size, goal.share)
-  [
-    "The goal is to serve {goal.share}% of the volunteers, which takes {quorum} of {panel_size}.",
-    "Served means feeling the line {goal.reliability}% of the time, apart from guesses and slips.",
-    "The workshop can make {goal.available.map(with_unit).join(", ")}.",
-    "A range is the middle 90% of {plan.resamples} resamples of the trials, with seed {plan.seed}.",
-  ]
+fn list_heights(heights: [Height]) -> Text { heights.map(with_unit).join(", ") }
+
+fn workshop_lines(study: Study, workshop: Workshop) -> List<Text> {
+  match workshop {
+    :any_material(heights) => ["The workshop can make {list_heights(heights)}."]
+    :listed(listings) => {
+      tried = study.material_names()
+      listings.map((key, listing) => {
+        name = tried.get(key) else listing.material
+        "In {printable(name)}, the workshop can make {list_heights(listing.heights)}."
+      })
+    }
+  }
 }
 
-fn material_lines(section: Section, goal: Goal) -> List<Text> {
+fn setting_lines(study: Study, workshop: Workshop, goal: Goal, plan: Plan) -> List<Text> {
+  panel_size = study.volunteers.size
+  quorum = panel.quorum(panel_size, goal.share)
+  var lines: List<Text> = [
+    "The goal is to serve {goal.share}% of the volunteers, which takes {quorum} of {panel_size}.",
+    "Served means feeling the line {goal.reliability}% of the time, apart from guesses and slips.",
+  ]
+  lines.append(workshop_lines(study, workshop))
+  lines.push(
+    "A range is the middle 90% of {plan.resamples} resamples of the trials, with seed {plan.seed}."
+  )
+  lines
+}
+
+fn material_lines(section: Section) -> List<Text> {
   outcome = section.outcome
   name = printable(outcome.material.name)
   var lines = List<Text>()
   if outcome.height is some(height) {
     lines.push("{name}: {with_unit(height)}, which {serves(outcome)}.")
-    lines.push("  {describe_confidence(height, section.uncertainty, goal)}")
+    lines.push("  {describe_confidence(height, section)}")
+  } else if outcome.tallest() is some(tallest) {
+    lines.push("{name}: none. The tallest height, {with_unit(tallest)}, {serves(outcome)}.")
   } else {
-    lines.push("{name}: none. The tallest height, {with_unit(goal.tallest())}, {serves(outcome)}.")
+    lines.push("{name}: none. The workshop doesn't make it.")
   }
 
   need = if outcome.needed is some(needed) {
@@ -158,25 +181,29 @@ fn volunteer_lines(volunteers: [Text], section: Section) -> List<Text> {
 }
 
 // `sections` is best first.
-pub fn write(study: Study, goal: Goal, plan: Plan, sections: [Section]) -> Text {
+pub fn write(
+  study: Study,
+  workshop: Workshop,
+  goal: Goal,
+  plan: Plan,
+  sections: [Section],
+) -> Text {
   require sections.size > 0
 
   best = sections[0]
   var lines: List<Text> = [recommendation(best.outcome)]
-  if best.outcome.height is some(height) {
-    lines.push(describe_confidence(height, best.uncertainty, goal))
-  }
+  if best.outcome.height is some(height) { lines.push(describe_confidence(height, best)) }
 
   for section in sections {
     lines.append(warning_lines(study.volunteers, section.outcome))
   }
 
   lines.push("")
-  lines.append(setting_lines(goal, plan, study.volunteers.size))
+  lines.append(setting_lines(study, workshop, goal, plan))
 
   lines.extend(["", "Materials, best first"])
   for place, section in sections {
-    lines.append(material_lines(section, goal))
+    lines.append(material_lines(section))
     if place > 0 { lines.push("  {comparison(section, best)}") }
   }
 

@@ -1,4 +1,5 @@
 // Reads a CSV file of trials, and tallies them by material and volunteer.
+import unicode
 import ./height { Height }
 import ./sheet { Column, Names }
 
@@ -18,6 +19,11 @@ pub data Material { name: Text, series: List<Series?> }
 // Volunteers and materials are in order of name, so nothing here depends on the order of the rows.
 pub type Study { pub readonly volunteers: List<Text>, pub readonly materials: List<Material> }
   claim every material in @materials { material.series.size == @volunteers.size }
+
+// Returns each material's spelling, by the key of its name.
+pub fn Study.material_names(self) -> Map<Text, Text> {
+  Map.of(@materials, material => (unicode.name_key(material.name), material.name))
+}
 
 pub fn trial_count(tallies: [Tally]) -> Int { tallies.sum(tally => tally.right + tally.wrong) }
 

@@ -1,8 +1,9 @@
 // Repeats a material's judgment on each resample of its volunteers' trials.
-import ./analysis { Goal, Outcome }
+import ./analysis { Goal }
 import ./bootstrap { Plan, Range }
 import ./height { Height }
 import ./panel { Share, Threshold }
+import ./trials { Material }
 
 // A height is called safe if it meets the goal in this percentage of the resamples.
 pub const safe_percent: Share = 95
@@ -12,7 +13,8 @@ pub data Uncertainty {
   needed: List<Threshold>,  // the height that the share needs, in each resample
 }
 
-pub fn measure(volunteers: [Text], outcome: Outcome, goal: Goal, plan: Plan) -> Uncertainty {
+// This is told nothing of the workshop, so that what it makes can't change a resample.
+pub fn measure(volunteers: [Text], material: Material, goal: Goal, plan: Plan) -> Uncertainty {
   claim before bootstrap.thresholds(_, _, reliability, used) {
     reliability == goal.reliability and used == plan
   }
@@ -24,7 +26,6 @@ pub fn measure(volunteers: [Text], outcome: Outcome, goal: Goal, plan: Plan) -> 
 
   claim result.needed.size == plan.resamples and result.ranges.size == volunteers.size
 
-  material = outcome.material
   by_volunteer = List.filled_by(volunteers.size, i => {
     series = material.series[i] else return List<Threshold>.filled(plan.resamples, none)
     bootstrap.thresholds(series, "{material.name}\n{volunteers[i]}", goal.reliability, plan)
@@ -53,8 +54,8 @@ pub fn Uncertainty.percent_needing_less(self, other: Uncertainty) -> Int {
 }
 
 // The lowest available height that meets the goal in nearly every resample.
-pub fn Uncertainty.safe_height(self, goal: Goal) -> Height? {
-  claim panel.is_lowest_serving(result, @needed, goal.available, safe_percent)
+pub fn Uncertainty.safe_height(self, available: [Height]) -> Height? {
+  claim panel.is_lowest_serving(result, @needed, available, safe_percent)
 
-  panel.lowest_serving(@needed, goal.available, safe_percent)
+  panel.lowest_serving(@needed, available, safe_percent)
 }

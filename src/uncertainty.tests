@@ -1,12 +1,13 @@
 import ./simulated { header, rows_from }
 import ./trials
 
-fn goal_of(share: Share) -> Goal { Goal { available: [0.2, 0.4, 0.6], share, reliability: 90 } }
+const available: List<Height> = [0.2, 0.4, 0.6]
+
+fn goal_of(share: Share) -> Goal { Goal { share, reliability: 90 } }
 
 fn measured(rows: [Text], share: Share) -> Uncertainty {
   study = trials.read_study(header + rows.join(""))
-  best = analysis.rank(study, goal_of(share))[0]
-  measure(study.volunteers, best, goal_of(share), Plan { resamples: 100, seed: 1 })
+  measure(study.volunteers, study.materials[0], goal_of(share), Plan { resamples: 100, seed: 1 })
 }
 
 const borderline = "Bob,a,0.4,3,yes\n".repeat(18) + "Bob,a,0.4,3,no\n".repeat(2)
@@ -15,13 +16,13 @@ test "clear trials meet the goal in every resample" {
   uncertainty = measured([rows_from("Ann", "a", 0.1), rows_from("Bob", "a", 0.3)], 100)
   expect uncertainty.percent_meeting_goal(0.2) == 0
   expect uncertainty.percent_meeting_goal(0.4) == 100
-  expect uncertainty.safe_height(goal_of(100)) == 0.4
+  expect uncertainty.safe_height(available) == 0.4
 }
 
 test "a borderline volunteer makes the result shaky only if the share depends on them" {
   rows = [rows_from("Ann", "a", 0.1), borderline]
   expect 20 < measured(rows, 100).percent_meeting_goal(0.4) < 80
-  expect measured(rows, 100).safe_height(goal_of(100)) is none
+  expect measured(rows, 100).safe_height(available) is none
   expect measured(rows, 50).percent_meeting_goal(0.2) == 100
 }
 
