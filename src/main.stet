@@ -15,17 +15,24 @@ import ./workshop { Heights, Workshop }
 // Recommends the lowest raised line that enough volunteers can reliably feel.
 // TRIALS is a CSV file with a row for each trial, or - for standard input.
 // Its columns are volunteer, material, height_mm, tiles and correct.
+// Say what the workshop can make with exactly one of --workshop and --heights.
+// FILE is a CSV file with a row for each line, and the columns material and height_mm.
+// It may be -, unless TRIALS is.
 data Options {
   trials: cli.FileOrDash,
-  heights: HeightList,            // what the workshop can make, in mm, as in 0.2,0.3,0.5
+  workshop: cli.FileOrDash?,      // the heights that can be made in each material
+  heights: HeightList?,           // those that can be made in every material, in mm, as in 0.2,0.3
   share: Share = 80,              // how many of the volunteers to serve
   reliability: Reliability = 90,  // how often each must feel the line
   resamples: Resamples = 1000,    // how many times to resample the trials
   seed: Int = 1,                  // chooses the resamples
 }
+  where (workshop is none) != (heights is none), "give exactly one of --workshop and --heights",
+    workshop?.text() != "-" or trials.text() != "-", "TRIALS and --workshop can't both be -"
 
 Options is cli.Cli {
   trials as "TRIALS",
+  workshop as "--workshop FILE",
   heights as "--heights LIST",
   share as "--share PERCENT",
   reliability as "--reliability PERCENT"
@@ -86,10 +93,24 @@ fn estimate(study: Study, made: Workshop, goal: Goal, plan: Plan) -> Text {
 
 fn read_options() -> Options { cli.read<Options>("touch-threshold", reject_repeats: true) }
 
+type BadList { reason: Text }
+
+fn read_workshop(options: Options) -> Workshop {
+  claim if options.heights is some(list) { succeeds and result == :any_material(list.heights) }
+
+  if options.heights is some(list) { return :any_material(list.heights) }
+
+  file = options.workshop else panic("the options have one or the other")
+  bytes = io.reader_or_stdin(file.path()).read_all() catch e { fail BadList { reason: "{e}" } }
+  text = bytes.utf8() else fail BadList { reason: "it must be saved as UTF-8 text" }
+  workshop.read_list(text) catch problem { fail BadList { reason: problem.message() } }
+}
+
 fn main() -> u8 {
   claim before estimate(_, made, goal, plan) {
     last read_options returned options
-      and made == :any_material(options.heights.heights)
+      and last read_workshop(options) returned listed
+      and identical(made, listed)
       and goal.share == options.share
       and goal.reliability == options.reliability
       and plan.resamples == options.resamples
@@ -97,6 +118,12 @@ fn main() -> u8 {
   }
 
   options = read_options() catch e { return cli.report(e) }
+
+  // This comes first, since a mistake in the list decides the exit code even if the trials have
+  // one.
+  made = read_workshop(options) catch e {
+    return stop(cannot_start, "the workshop's list: {e.reason}")
+  }
 
   bytes = io.reader_or_stdin(options.trials.path()).read_all() catch e {
     return stop(cannot_start, "{e}")
@@ -107,7 +134,7 @@ fn main() -> u8 {
 
   goal = Goal { share: options.share, reliability: options.reliability }
   plan = Plan { resamples: options.resamples, seed: options.seed }
-  io.write_stdout(estimate(study, :any_material(options.heights.heights), goal, plan)) catch e {
+  io.write_stdout(estimate(study, made, goal, plan)) catch e {
     return stop(output_lost, "the report is incomplete: {e}")
   }
 

@@ -1,6 +1,6 @@
 // These tests run the real main on a simulated machine.
 import random
-import server/scenarios { CommandResult, run_command }
+import server/scenarios { CommandResult, run_command, write_file }
 import ./height { Height }
 import ./simulated { Person, answers, header, rows_for, rows_from, rows_guessing }
 
@@ -711,5 +711,83 @@ test "the printed warnings are those that the file's rows call for, on any panel
     }
 
     expect 10 < warned < 35
+  })
+}
+
+const list_header = "material,height_mm\n"
+
+fn run_with_list(list: Str, study: Str, options: Str = "") -> CommandResult {
+  write_file("lines.csv", list)
+  run_command("- --workshop lines.csv {options}", input: study)
+}
+
+// Eight trials with four tiles at each height from 0.1 mm up, of which so many were right.
+fn out_of_eight(volunteer: Str, material: Str, right: [Size]) -> Text {
+  tried: List<Height> = [0.1, 0.2, 0.4, 0.8]
+  var counts = List<(Height, Size, Size)>()
+  for i, count in right { counts.push((tried[i], count, 8 - count)) }
+  rows_for(volunteer, material, answers(4, counts))
+}
+
+const resin_rows =
+  out_of_eight("Ann", "resin", [2, 7, 8, 8]) + out_of_eight("Ben", "resin", [2, 5, 8, 8])
+
+const paper_rows = out_of_eight("Ann", "swell paper", [2, 4, 8, 8])
+  + out_of_eight("Ben", "swell paper", [2, 3, 7, 8])
+
+const vinyl_rows =
+  out_of_eight("Ann", "vinyl", [2, 3, 7, 8]) + out_of_eight("Ben", "vinyl", [2, 2, 7, 8])
+
+test "a line that's only made in another material isn't recommended" with scenarios {
+  with_tool(() => {
+    write_file("lines.csv", list_header + "resin,0.3\nresin,0.8\nswell paper,0.4\nswell paper,0.6")
+    study = header + resin_rows + paper_rows
+    expect first_line("- --heights 0.3,0.4,0.6,0.8", study)
+      == "Recommendation: 0.4 mm in resin. It serves 2 of 2 volunteers."
+    expect first_line("- --workshop lines.csv", study)
+      == "Recommendation: 0.6 mm in swell paper. It serves 2 of 2 volunteers."
+  })
+}
+
+test "each listed material has a line, with its spelling from the trials" with scenarios {
+  with_tool(() => {
+    list = list_header + "RESIN,1\nWood,2\nresin,0.50\n\"a\nb\",3\nwood,2.0\n"
+    lines = run_command("study.csv --workshop - --resamples 20", input: list).stdout.lines()
+    expect lines.filter(line => line.contains(" mm") and line.contains("workshop can make")) == [
+      "In a\u{fffd}b, the workshop can make 3 mm.",
+      "In resin, the workshop can make 0.5 mm, 1 mm.",
+      "In Wood, the workshop can make 2 mm.",
+    ]
+  })
+}
+
+fn refusal(message: Str) -> CommandResult {
+  CommandResult { exit_code: 2, stderr: "touch-threshold: {message}\n" }
+}
+
+test "exactly one option gives the heights, and only one file is standard input" with scenarios {
+  with_tool(() => {
+    study = header + "Ann,resin,0.4,4,yes\n".repeat(6)
+    not_one = refusal("give exactly one of --workshop and --heights (see --help)")
+    expect run_with_list(list_header + "resin,0.5\n", study, "--heights 0.5") == not_one
+    expect run_command("-", input: study) == not_one
+    expect run_command("- --workshop -", input: study)
+      == refusal("TRIALS and --workshop can't both be - (see --help)")
+  })
+}
+
+test "a bad list exits with 2, even if the trials are wrong too" with scenarios {
+  with_tool(() => {
+    study = header + "Ann,resin,0.4,4,yes\n".repeat(6) + each("", "Ann,resin,0.4,4,maybe\n")
+    expect run_with_list(list_header + "resin,0.5\nacrylic,0.1234567\n", study) == refusal(
+      "the workshop's list: line 3: height_mm must be a number above 0 with up to six places, "
+        + `such as 0.25, but it's "0.1234567"`
+    )
+    expect run_with_list(list_header, study)
+      == refusal("the workshop's list: there are no lines that can be made")
+    expect run_command("- --workshop latin.csv", input: study)
+      == refusal("the workshop's list: it must be saved as UTF-8 text")
+    expect run_command("- --workshop missing.csv", input: study)
+      == refusal(`the workshop's list: "missing.csv": no such file or folder`)
   })
 }
