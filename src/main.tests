@@ -791,3 +791,156 @@ test "a bad list exits with 2, even if the trials are wrong too" with scenarios 
       == refusal(`the workshop's list: "missing.csv": no such file or folder`)
   })
 }
+
+test "an unlisted material keeps its warnings and volunteers, and gets a note" with scenarios {
+  with_tool(() => {
+    list = list_header + "resin,0.25\nresin,0.5\nacrylic,0.1\n"
+    study = header
+      + resin_rows
+      + rows_for("Ann", "zinc", answers(4, [(0.1, 60, 0), (0.8, 2, 6)]))
+      + out_of_eight("Cy", "zinc", [2, 8, 8])
+    expect run_with_list(list, study, "--share 60") == CommandResult {
+      stdout: """
+        Recommendation: 0.5 mm in resin. It serves 2 of 3 volunteers.
+        That meets the goal in 98% of resamples.
+        Note: zinc was tried, but the workshop doesn't make it.
+        Note: the workshop makes acrylic, but nobody tried it.
+        Warning: Ann missed 6 of 8 trials at 0.8 mm in zinc, a height that counts as serving them.
+
+        The goal is to serve 60% of the volunteers, which takes 2 of 3.
+        Served means feeling the line 90% of the time, apart from guesses and slips.
+        In acrylic, the workshop can make 0.1 mm.
+        In resin, the workshop can make 0.25 mm, 0.5 mm.
+        A range is the middle 90% of 1000 resamples of the trials, with seed 1.
+
+        Materials, best first
+        resin: 0.5 mm, which serves 2 of 3 volunteers.
+          That meets the goal in 98% of resamples.
+          The goal takes 0.317 mm. Range 0.233 mm to 0.449 mm.
+          Counted as not served because they didn't try it: 1.
+        zinc: none. The workshop doesn't make it.
+          The goal takes 0.189 mm. Range 0.155 mm to not reached.
+          Counted as not served because they didn't try it: 1.
+          Takes a taller line than resin in 14% of resamples, and a lower one in 85%.
+
+        Lowest reliable height for each volunteer in resin
+        Ann: 0.239 mm. Feels 0.153 mm half the time, and slips on 1% of trials.
+          Range 0.169 mm to 0.346 mm. 25 of 32 right, from 0.1 mm to 0.8 mm.
+        Ben: 0.317 mm. Feels 0.197 mm half the time, and slips on 2% of trials.
+          Range 0.216 mm to 0.444 mm. 23 of 32 right, from 0.1 mm to 0.8 mm.
+        Cy: not served, didn't try it.
+
+        Lowest reliable height for each volunteer in zinc
+        Ann: 0.1 mm, the lowest that they tried.
+          Range 0.1 mm to not reached. 62 of 68 right, from 0.1 mm to 0.8 mm.
+        Ben: not served, didn't try it.
+        Cy: 0.189 mm. Feels 0.133 mm half the time, and slips on 2% of trials.
+          Range 0.152 mm to 0.251 mm. 18 of 24 right, from 0.1 mm to 0.4 mm.
+
+        """,
+    }
+  })
+}
+
+test "with no recommendation, each material is ranked at its own tallest height" with scenarios {
+  with_tool(() => {
+    list = list_header + "resin,0.1\nswell paper,0.3\nswell paper,0.4\nvinyl,0.2\n"
+    brass_rows = out_of_eight("Ann", "brass", [8]) + out_of_eight("Ben", "brass", [8])
+    study = header + resin_rows + paper_rows + vinyl_rows + brass_rows
+    expect run_with_list(list, study) == CommandResult {
+      stdout: """
+        Recommendation: none. No height that the workshop can make serves enough volunteers.
+        Note: brass was tried, but the workshop doesn't make it.
+
+        The goal is to serve 80% of the volunteers, which takes 2 of 2.
+        Served means feeling the line 90% of the time, apart from guesses and slips.
+        In resin, the workshop can make 0.1 mm.
+        In swell paper, the workshop can make 0.3 mm, 0.4 mm.
+        In vinyl, the workshop can make 0.2 mm.
+        A range is the middle 90% of 1000 resamples of the trials, with seed 1.
+
+        Materials, best first
+        swell paper: none. The tallest height, 0.4 mm, serves 1 of 2 volunteers.
+          The goal takes 0.467 mm. Range 0.344 mm to 0.702 mm.
+        resin: none. The tallest height, 0.1 mm, serves 0 of 2 volunteers.
+          The goal takes 0.317 mm. Range 0.233 mm to 0.449 mm.
+          Takes a taller line than swell paper in 9% of resamples, and a lower one in 89%.
+        vinyl: none. The tallest height, 0.2 mm, serves 0 of 2 volunteers.
+          The goal takes 0.473 mm. Range 0.381 mm to not reached.
+          Takes a taller line than swell paper in 65% of resamples, and a lower one in 34%.
+        brass: none. The workshop doesn't make it.
+          The goal takes 0.1 mm. Range 0.1 mm to 0.1 mm.
+          Takes a taller line than swell paper in 4% of resamples, and a lower one in 95%.
+
+        Lowest reliable height for each volunteer in swell paper
+        Ann: 0.345 mm. Feels 0.221 mm half the time, and slips on 2% of trials.
+          Range 0.24 mm to 0.465 mm. 22 of 32 right, from 0.1 mm to 0.8 mm.
+        Ben: 0.467 mm. Feels 0.278 mm half the time, and slips on 2% of trials.
+          Range 0.305 mm to 0.701 mm. 20 of 32 right, from 0.1 mm to 0.8 mm.
+
+        Lowest reliable height for each volunteer in resin
+        Ann: 0.239 mm. Feels 0.153 mm half the time, and slips on 1% of trials.
+          Range 0.169 mm to 0.346 mm. 25 of 32 right, from 0.1 mm to 0.8 mm.
+        Ben: 0.317 mm. Feels 0.197 mm half the time, and slips on 2% of trials.
+          Range 0.216 mm to 0.444 mm. 23 of 32 right, from 0.1 mm to 0.8 mm.
+
+        Lowest reliable height for each volunteer in vinyl
+        Ann: 0.467 mm. Feels 0.278 mm half the time, and slips on 2% of trials.
+          Range 0.289 mm to 0.699 mm. 20 of 32 right, from 0.1 mm to 0.8 mm.
+        Ben: 0.473 mm. Feels 0.303 mm half the time, and slips on 2% of trials.
+          Range 0.336 mm to 0.691 mm. 19 of 32 right, from 0.1 mm to 0.8 mm.
+
+        Lowest reliable height for each volunteer in brass
+        Ann: 0.1 mm, the lowest that they tried.
+          Range 0.1 mm to 0.1 mm. 8 of 8 right, at 0.1 mm.
+        Ben: 0.1 mm, the lowest that they tried.
+          Range 0.1 mm to 0.1 mm. 8 of 8 right, at 0.1 mm.
+
+        """,
+    }
+  })
+}
+
+test "a misspelled material gets both notes, and nothing is recommended" with scenarios {
+  with_tool(() => {
+    write_file("trials.csv", header + paper_rows)
+    list = list_header + "swell-paper,0.6\n"
+    expect run_command("trials.csv --workshop -", input: list) == CommandResult {
+      stdout: """
+        Recommendation: none. No height that the workshop can make serves enough volunteers.
+        Note: swell paper was tried, but the workshop doesn't make it.
+        Note: the workshop makes swell-paper, but nobody tried it.
+
+        The goal is to serve 80% of the volunteers, which takes 2 of 2.
+        Served means feeling the line 90% of the time, apart from guesses and slips.
+        In swell-paper, the workshop can make 0.6 mm.
+        A range is the middle 90% of 1000 resamples of the trials, with seed 1.
+
+        Materials, best first
+        swell paper: none. The workshop doesn't make it.
+          The goal takes 0.467 mm. Range 0.344 mm to 0.702 mm.
+
+        Lowest reliable height for each volunteer in swell paper
+        Ann: 0.345 mm. Feels 0.221 mm half the time, and slips on 2% of trials.
+          Range 0.24 mm to 0.465 mm. 22 of 32 right, from 0.1 mm to 0.8 mm.
+        Ben: 0.467 mm. Feels 0.278 mm half the time, and slips on 2% of trials.
+          Range 0.305 mm to 0.701 mm. 20 of 32 right, from 0.1 mm to 0.8 mm.
+
+        """,
+    }
+  })
+}
+
+test "notes go by kind and then by name, whatever the case or the ranking" with scenarios {
+  with_tool(() => {
+    study = header + rows_from("Ann", "Zinc", 0.1) + rows_from("Ann", "\"t\nin\"", 0.5)
+    printed = run_with_list(list_header + "Brass,1\n\"a\nsh\",1\n", study, "--resamples 20").stdout
+    expect printed.lines()[1..6] == [
+      "Note: t\u{fffd}in was tried, but the workshop doesn't make it.",
+      "Note: Zinc was tried, but the workshop doesn't make it.",
+      "Note: the workshop makes a\u{fffd}sh, but nobody tried it.",
+      "Note: the workshop makes Brass, but nobody tried it.",
+      "",
+    ]
+  })
+}

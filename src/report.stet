@@ -38,6 +38,26 @@ fn describe_confidence(height: Height, section: Section) -> Text {
   if safe <= height { held } else { "{held} To get to {wanted}, use {with_unit(safe)}." }
 }
 
+// A material that's in only one of the two files may be misspelled there.
+fn note_lines(study: Study, workshop: Workshop) -> List<Text> {
+  :listed(listings) = workshop else return []
+  tried = study.material_names()
+  var lines = List<Text>()
+  for key, name in tried {
+    if not listings.has(key) {
+      lines.push("Note: {printable(name)} was tried, but the workshop doesn't make it.")
+    }
+  }
+
+  for key, listing in listings {
+    if not tried.has(key) {
+      lines.push("Note: the workshop makes {printable(listing.material)}, but nobody tried it.")
+    }
+  }
+
+  lines
+}
+
 fn warning(volunteer: Str, material: Str, score: Score) -> Text {
   "Warning: {printable(volunteer)} missed {score.missed} of {score.total} trials "
     + "at {with_unit(score.height)} in {printable(material)}, a height that counts as serving them."
@@ -194,6 +214,7 @@ pub fn write(
   var lines: List<Text> = [recommendation(best.outcome)]
   if best.outcome.height is some(height) { lines.push(describe_confidence(height, best)) }
 
+  lines.append(note_lines(study, workshop))
   for section in sections {
     lines.append(warning_lines(study.volunteers, section.outcome))
   }

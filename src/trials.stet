@@ -20,7 +20,7 @@ pub data Material { name: Text, series: List<Series?> }
 pub type Study { pub readonly volunteers: List<Text>, pub readonly materials: List<Material> }
   claim every material in @materials { material.series.size == @volunteers.size }
 
-// Returns each material's spelling, by the key of its name.
+// Returns each material's spelling, by the key of its name, and in that order.
 pub fn Study.material_names(self) -> Map<Text, Text> {
   Map.of(@materials, material => (unicode.name_key(material.name), material.name))
 }
