@@ -8,6 +8,7 @@ import ./evidence { Reliability }
 import ./height
 import ./panel { Share }
 import ./report
+import ./section { Section }
 import ./trials { Study }
 import ./uncertainty
 import ./workshop { Heights, Workshop }
@@ -83,7 +84,7 @@ fn estimate(study: Study, made: Workshop, goal: Goal, plan: Plan) -> Text {
       and every i, section in sections { identical(section.outcome, ranked[i]) }
   }
 
-  sections = analysis.rank(study, made, goal).map(outcome => report.Section {
+  sections = analysis.rank(study, made, goal).map(outcome => Section {
     outcome,
     uncertainty: uncertainty.measure(study.volunteers, outcome.material, goal, plan),
   })

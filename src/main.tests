@@ -944,3 +944,155 @@ test "notes go by kind and then by name, whatever the case or the ranking" with 
     ]
   })
 }
+
+test "a safe line in another material is offered, from an untidy list" with scenarios {
+  with_tool(() => {
+    list = """
+
+      Supplier; Height_mm ;MATERIAL
+      in house;0.5;Swell Paper
+      printer;1; RESIN\u{20}
+      ;;
+      printer;0.25;resin
+      in house;0.7;swell paper
+      in house;0.4;swell paper
+      in house;0.50;swell paper
+
+      """
+    expect run_with_list(list, header + resin_rows + paper_rows) == CommandResult {
+      stdout: """
+        Recommendation: 0.5 mm in swell paper. It serves 2 of 2 volunteers.
+        That meets the goal in 65% of resamples. No available height in this material gets to 95%, but 1 mm in resin does.
+
+        The goal is to serve 80% of the volunteers, which takes 2 of 2.
+        Served means feeling the line 90% of the time, apart from guesses and slips.
+        In resin, the workshop can make 0.25 mm, 1 mm.
+        In swell paper, the workshop can make 0.4 mm, 0.5 mm, 0.7 mm.
+        A range is the middle 90% of 1000 resamples of the trials, with seed 1.
+
+        Materials, best first
+        swell paper: 0.5 mm, which serves 2 of 2 volunteers.
+          That meets the goal in 65% of resamples. No available height in this material gets to 95%.
+          The goal takes 0.467 mm. Range 0.344 mm to 0.702 mm.
+        resin: 1 mm, which serves 2 of 2 volunteers.
+          That meets the goal in 99% of resamples.
+          The goal takes 0.317 mm. Range 0.233 mm to 0.449 mm.
+          Takes a taller line than swell paper in 9% of resamples, and a lower one in 89%.
+
+        Lowest reliable height for each volunteer in swell paper
+        Ann: 0.345 mm. Feels 0.221 mm half the time, and slips on 2% of trials.
+          Range 0.24 mm to 0.465 mm. 22 of 32 right, from 0.1 mm to 0.8 mm.
+        Ben: 0.467 mm. Feels 0.278 mm half the time, and slips on 2% of trials.
+          Range 0.305 mm to 0.701 mm. 20 of 32 right, from 0.1 mm to 0.8 mm.
+
+        Lowest reliable height for each volunteer in resin
+        Ann: 0.239 mm. Feels 0.153 mm half the time, and slips on 1% of trials.
+          Range 0.169 mm to 0.346 mm. 25 of 32 right, from 0.1 mm to 0.8 mm.
+        Ben: 0.317 mm. Feels 0.197 mm half the time, and slips on 2% of trials.
+          Range 0.216 mm to 0.444 mm. 23 of 32 right, from 0.1 mm to 0.8 mm.
+
+        """,
+    }
+  })
+}
+
+test "the lowest safe line is offered, though a better material has a taller one" with scenarios {
+  with_tool(() => {
+    list = list_header + "swell paper,0.5\nvinyl,0.55\nvinyl,1\nresin,0.25\nresin,0.75\n"
+    expect run_with_list(list, header + resin_rows + paper_rows + vinyl_rows) == CommandResult {
+      stdout: """
+        Recommendation: 0.5 mm in swell paper. It serves 2 of 2 volunteers.
+        That meets the goal in 65% of resamples. No available height in this material gets to 95%, but 0.75 mm in resin does.
+
+        The goal is to serve 80% of the volunteers, which takes 2 of 2.
+        Served means feeling the line 90% of the time, apart from guesses and slips.
+        In resin, the workshop can make 0.25 mm, 0.75 mm.
+        In swell paper, the workshop can make 0.5 mm.
+        In vinyl, the workshop can make 0.55 mm, 1 mm.
+        A range is the middle 90% of 1000 resamples of the trials, with seed 1.
+
+        Materials, best first
+        swell paper: 0.5 mm, which serves 2 of 2 volunteers.
+          That meets the goal in 65% of resamples. No available height in this material gets to 95%.
+          The goal takes 0.467 mm. Range 0.344 mm to 0.702 mm.
+        vinyl: 0.55 mm, which serves 2 of 2 volunteers.
+          That meets the goal in 61% of resamples. No available height in this material gets to 95%.
+          The goal takes 0.473 mm. Range 0.381 mm to not reached.
+          Takes a taller line than swell paper in 65% of resamples, and a lower one in 34%.
+        resin: 0.75 mm, which serves 2 of 2 volunteers.
+          That meets the goal in 99% of resamples.
+          The goal takes 0.317 mm. Range 0.233 mm to 0.449 mm.
+          Takes a taller line than swell paper in 9% of resamples, and a lower one in 89%.
+
+        Lowest reliable height for each volunteer in swell paper
+        Ann: 0.345 mm. Feels 0.221 mm half the time, and slips on 2% of trials.
+          Range 0.24 mm to 0.465 mm. 22 of 32 right, from 0.1 mm to 0.8 mm.
+        Ben: 0.467 mm. Feels 0.278 mm half the time, and slips on 2% of trials.
+          Range 0.305 mm to 0.701 mm. 20 of 32 right, from 0.1 mm to 0.8 mm.
+
+        Lowest reliable height for each volunteer in vinyl
+        Ann: 0.467 mm. Feels 0.278 mm half the time, and slips on 2% of trials.
+          Range 0.289 mm to 0.699 mm. 20 of 32 right, from 0.1 mm to 0.8 mm.
+        Ben: 0.473 mm. Feels 0.303 mm half the time, and slips on 2% of trials.
+          Range 0.336 mm to 0.691 mm. 19 of 32 right, from 0.1 mm to 0.8 mm.
+
+        Lowest reliable height for each volunteer in resin
+        Ann: 0.239 mm. Feels 0.153 mm half the time, and slips on 1% of trials.
+          Range 0.169 mm to 0.346 mm. 25 of 32 right, from 0.1 mm to 0.8 mm.
+        Ben: 0.317 mm. Feels 0.197 mm half the time, and slips on 2% of trials.
+          Range 0.216 mm to 0.444 mm. 23 of 32 right, from 0.1 mm to 0.8 mm.
+
+        """,
+    }
+  })
+}
+
+test "a safe line in another material is offered with --heights too" with scenarios {
+  with_tool(() => {
+    study = header
+      + out_of_eight("Ann", "resin", [2, 7, 7, 7])
+      + out_of_eight("Ann", "swell paper", [2, 4, 8, 8])
+    expect run_command("- --heights 0.3,0.6", input: study) == CommandResult {
+      stdout: """
+        Recommendation: 0.3 mm in resin. It serves 1 of 1 volunteer.
+        That meets the goal in 42% of resamples. No available height in this material gets to 95%, but 0.6 mm in swell paper does.
+
+        The goal is to serve 80% of the volunteers, which takes 1 of 1.
+        Served means feeling the line 90% of the time, apart from guesses and slips.
+        The workshop can make 0.3 mm, 0.6 mm.
+        A range is the middle 90% of 1000 resamples of the trials, with seed 1.
+
+        Materials, best first
+        resin: 0.3 mm, which serves 1 of 1 volunteer.
+          That meets the goal in 42% of resamples. No available height in this material gets to 95%.
+          The goal takes 0.293 mm. Range 0.174 mm to not reached.
+        swell paper: 0.6 mm, which serves 1 of 1 volunteer.
+          That meets the goal in 99% of resamples.
+          The goal takes 0.345 mm. Range 0.24 mm to 0.465 mm.
+          Takes a taller line than resin in 46% of resamples, and a lower one in 53%.
+
+        Lowest reliable height for each volunteer in resin
+        Ann: 0.293 mm. Feels 0.16 mm half the time, and slips on 3% of trials.
+          Range 0.174 mm to not reached. 23 of 32 right, from 0.1 mm to 0.8 mm.
+
+        Lowest reliable height for each volunteer in swell paper
+        Ann: 0.345 mm. Feels 0.221 mm half the time, and slips on 2% of trials.
+          Range 0.24 mm to 0.465 mm. 22 of 32 right, from 0.1 mm to 0.8 mm.
+
+        """,
+    }
+  })
+}
+
+test "a line that's safe only in the resamples isn't offered" with scenarios {
+  with_tool(() => {
+    // Ann isn't served in resin, but with this seed she is in 95% of its resamples.
+    study = header
+      + rows_for("Ann", "resin", answers(4, [(0.1, 1, 4), (0.2, 5, 0), (0.4, 4, 1), (0.8, 4, 1)]))
+      + out_of_eight("Ann", "wood", [2, 7, 7, 7])
+    arguments = "- --heights 0.4,0.8 --resamples 20 --seed 36"
+    printed = run_command(arguments, input: study).stdout
+    expect printed.contains("for any height to do. Range 0.154 mm to 0.465 mm.")
+    expect printed.lines()[1].ends_with("No available height in this material gets to 95%.")
+  })
+}

@@ -5,14 +5,12 @@ import ./analysis { Goal, Outcome }
 import ./bootstrap { Plan, Range }
 import ./height { Height, with_unit }
 import ./panel
+import ./section { Section, lowest_safe_line }
 import ./threshold { Finding, Shortfall }
 import ./trials { Series, Study }
-import ./uncertainty { Uncertainty }
+import ./uncertainty
 import ./warnings { Score }
 import ./workshop { Workshop }
-
-// All that's known of one material.
-pub data Section { outcome: Outcome, uncertainty: Uncertainty }
 
 // Names come from the file, and mustn't be able to add lines or control the terminal.
 fn printable(name: Str) -> Text { printf.replace_control_chars(name) }
@@ -28,14 +26,18 @@ fn recommendation(best: Outcome) -> Text {
   "Recommendation: {with_unit(height)} in {printable(best.material.name)}. It {serves(best)}."
 }
 
-fn describe_confidence(height: Height, section: Section) -> Text {
-  resampled = section.uncertainty
-  held = "That meets the goal in {resampled.percent_meeting_goal(height)}% of resamples."
+// `others` is where to look for a safe line, if this material has none.
+fn describe_confidence(height: Height, section: Section, others: [Section]) -> Text {
+  held = "That meets the goal in {section.uncertainty.percent_meeting_goal(height)}% of resamples."
   wanted = "{uncertainty.safe_percent}%"
-  safe = resampled.safe_height(section.outcome.available)
-    else return "{held} No available height in this material gets to {wanted}."
+  if section.safe_height() is some(safe) {
+    return if safe == height { held } else { "{held} To get to {wanted}, use {with_unit(safe)}." }
+  }
 
-  if safe <= height { held } else { "{held} To get to {wanted}, use {with_unit(safe)}." }
+  falls_short = "{held} No available height in this material gets to {wanted}"
+  line = lowest_safe_line(others) else return "{falls_short}."
+  material = others[line.place].outcome.material.name
+  "{falls_short}, but {with_unit(line.height)} in {printable(material)} does."
 }
 
 // A material that's in only one of the two files may be misspelled there.
@@ -116,7 +118,7 @@ fn material_lines(section: Section) -> List<Text> {
   var lines = List<Text>()
   if outcome.height is some(height) {
     lines.push("{name}: {with_unit(height)}, which {serves(outcome)}.")
-    lines.push("  {describe_confidence(height, section)}")
+    lines.push("  {describe_confidence(height, section, others: [])}")
   } else if outcome.tallest() is some(tallest) {
     lines.push("{name}: none. The tallest height, {with_unit(tallest)}, {serves(outcome)}.")
   } else {
@@ -212,7 +214,9 @@ pub fn write(
 
   best = sections[0]
   var lines: List<Text> = [recommendation(best.outcome)]
-  if best.outcome.height is some(height) { lines.push(describe_confidence(height, best)) }
+  if best.outcome.height is some(height) {
+    lines.push(describe_confidence(height, best, others: sections[1..]))
+  }
 
   lines.append(note_lines(study, workshop))
   for section in sections {
