@@ -1096,3 +1096,140 @@ test "a line that's safe only in the resamples isn't offered" with scenarios {
     expect printed.lines()[1].ends_with("No available height in this material gets to 95%.")
   })
 }
+
+// What's said of a line when its height is the only one on offer. `percent` is how often it meets
+// the goal, or none if it doesn't serve the share.
+data Verdict { material: Text, mm: F64, served: Int, percent: Int?, need_mm: F64 }
+
+fn number_after(line: Str, start: Str) -> Int? {
+  rest = try line.cut_text(start).1
+  rest.cut(' ').0.trim_suffix("%").to_int()
+}
+
+fn verdict_in(printed: Str, material: Str, mm: F64) -> Verdict {
+  lines = (printed.cut_text("\n{material}: ").1 else panic("it's ranked")).lines()
+  percent = number_after(lines[1], "the goal in ")
+  need = lines[if percent is none { 1 } else { 2 }].cut_text(". ").0
+  Verdict {
+    material,
+    mm,
+    served: number_after(lines[0], "serves ") else panic("{lines[0]}"),
+    percent,
+    need_mm: heights_in(need).first() else F64.infinity(),
+  }
+}
+
+fn Verdict.is_safe(self) -> Bool { @percent is some(percent) and percent >= 95 }
+
+// Each listed material's lowest line that serves the share, or else its tallest, best first.
+// `made` is in order of height.
+fn plain_ranking(made: [Verdict]) -> List<Verdict> {
+  var ranked = List<Verdict>()
+  for _, own in made.group_by(line => line.material) {
+    ranked.push(own.first_where(line => line.percent is not none) else own[own.size - 1])
+  }
+
+  ranked.sorted_by(line => {
+    mm = if line.percent is none { F64.infinity() } else { line.mm }
+    (mm, -line.served, line.need_mm, line.material[..])
+  })
+}
+
+fn plain_confidence(chosen: Verdict, made: [Verdict], elsewhere: [Verdict]) -> Text {
+  held = "That meets the goal in {chosen.percent else panic("it serves")}% of resamples."
+  if chosen.is_safe() { return held }
+
+  safe = made.filter(line => line.is_safe())
+  if safe.first_where(line => line.material == chosen.material) is some(own) {
+    return "{held} To get to 95%, use {own.mm} mm."
+  }
+
+  short = "{held} No available height in this material gets to 95%"
+  for other in elsewhere {
+    if safe.any(line => line.material == other.material and line.mm == safe[0].mm) {
+      return "{short}, but {safe[0].mm} mm in {other.material} does."
+    }
+  }
+
+  "{short}."
+}
+
+fn expect_plain_offers(printed: Str, made: [Verdict]) {
+  ranked = plain_ranking(made)
+  best = ranked[0]
+  opening = if best.percent is none {
+    "{no_recommendation}\n"
+  } else {
+    "Recommendation: {best.mm} mm in {best.material}. It serves {best.served} of 2 volunteers.\n"
+      + "{plain_confidence(best, made, elsewhere: ranked)}\n"
+  }
+
+  expect printed.starts_with(opening)
+
+  places = ranked.map(line => {
+    serves = "serves {line.served} of 2 volunteers."
+    about = if line.percent is none {
+      "none. The tallest height, {line.mm} mm, {serves}"
+    } else {
+      "{line.mm} mm, which {serves}\n  {plain_confidence(line, made, elsewhere: [])}"
+    }
+
+    printed.find_bytes("\n{line.material}: {about}\n") else panic("{about} isn't in {printed}")
+  })
+
+  expect places.is_sorted()
+}
+
+// The lines that give the share, a threshold or a range, without their order.
+fn measurements_in(printed: Str) -> List<Text> {
+  starts: List<Text> = [
+    "The goal", "  The goal", "  Too few", "  Counted", "Ann", "Ben", "  Range", "  Not reached",
+  ]
+  printed.lines()
+    .filter(line => starts.any(start => line.starts_with(start)))
+    .map(line => "{line}")
+    .sorted()
+}
+
+test "any list gets the offers that its lines would one by one, and moves no range" with scenarios {
+  with_tool(() => {
+    var rng = random.new(1), elsewhere = 0, refused = 0
+    materials: List<Text> = ["paper", "resin", "vinyl", "wood"]
+    for _ in 0..30 {
+      var study: Text = header
+      for material in materials {
+        for name in ["Ann", "Ben"] {
+          person = Person { half_mm: 0.1 + 0.15 * rng.float() }
+          study.add(rows_for(name, material, person.session(4, rng.between(3, 8), edit rng)))
+        }
+      }
+
+      options = "--share {[50, 100][rng.below(2)]} --resamples 20"
+      var verdicts = List<Verdict>(), alone = ""
+      for mm in [0.2, 0.3, 0.4, 0.6, 1.0] {
+        alone = run_command("- --heights {mm} {options}", input: study).stdout
+        verdicts.append(materials.map(material => verdict_in(alone, material, mm)))
+      }
+
+      for _ in 0..10 {
+        var made = copy verdicts
+        for _ in 0..rng.between(8, 19) { _ = made.remove(rng.below(made.size)) }
+        var rows = made.map(line => "{line.material.upper_ascii()},{line.mm}")
+        rng.shuffle(edit rows)
+
+        printed = run_with_list(list_header + rows.join("\n"), study, options).stdout
+        expect_plain_offers(printed, made)
+        expect measurements_in(printed) == measurements_in(alone)
+        for material in materials {
+          expect printed.contains("\n{material}: none. The workshop doesn't make it.\n")
+            == made.all(line => line.material != material)
+        }
+
+        if printed.contains("95%, but") { elsewhere += 1 }
+        if printed.starts_with(no_recommendation) { refused += 1 }
+      }
+    }
+
+    expect elsewhere > 20 and 5 < refused < 50
+  })
+}
