@@ -57,18 +57,26 @@ spec fn is_supported(finding: Finding, tried: Series?, reliability: Reliability)
 
 // The outcome is about every volunteer, and its height is the right one for their thresholds,
 // among those that the workshop makes in its material.
-spec fn is_judged(outcome: Outcome, workshop: Workshop, goal: Goal) -> Bool {
+pub spec fn is_judged(outcome: Outcome, workshop: Workshop, goal: Goal) -> Bool {
   outcome.findings.size == outcome.material.series.size
     and every i, finding in outcome.findings {
       is_supported(finding, outcome.material.series[i], goal.reliability)
     }
-    and outcome.available == workshop.heights_in(outcome.material.name)
+    and every line: Height {
+      outcome.available.has(line) == workshop.makes(outcome.material.name, line)
+    }
     and panel.is_lowest_serving(
       outcome.height,
       outcome.findings.map(finding => finding.threshold()),
       outcome.available,
       goal.share,
     )
+}
+
+// The workshop makes this line in the outcome's very material, and it serves the share.
+pub spec fn Outcome.would_do(self, line: Height, workshop: Workshop, goal: Goal) -> Bool {
+  workshop.makes(@material.name, line)
+    and panel.serves_share(@findings.map(finding => finding.threshold()), line, goal.share)
 }
 
 fn judge(material: Material, workshop: Workshop, goal: Goal) -> Outcome {
@@ -149,7 +157,8 @@ pub fn rank(study: Study, workshop: Workshop, goal: Goal) -> List<Outcome> {
       and if result[i].height == result[i - 1].height { result[i].served <= result[i - 1].served }
   }
 
-  // Nobody's threshold is dropped, or found with another reliability or a resample's search.
+  // Nobody's threshold is dropped, or found with another reliability or a resample's search. Nor
+  // does it depend on the workshop.
   claim every outcome in result {
     every i, tried in outcome.material.series {
       if tried is some(series) {
@@ -160,6 +169,24 @@ pub fn rank(study: Study, workshop: Workshop, goal: Goal) -> List<Outcome> {
 
   claim every outcome in result {
     if outcome.height is some(other) { result[0].height is some(best) and best <= other }
+  }
+
+  // Materials that aren't made have no height, and come last, in order of exact need.
+  claim every outcome in result {
+    if outcome.available.is_empty() { outcome.height is none and outcome.served == 0 }
+  }
+
+  claim every i in 1..result.size {
+    if result[i - 1].available.is_empty() {
+      result[i].available.is_empty() and not is_lower(result[i].needed, result[i - 1].needed)
+    }
+  }
+
+  // No line that would do is passed over for a taller one, or for none.
+  claim every outcome in result {
+    every line: Height {
+      if outcome.would_do(line, workshop, goal) { result[0].height is some(best) and best <= line }
+    }
   }
 
   var outcomes = study.materials.map(material => judge(material, workshop, goal))

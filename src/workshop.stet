@@ -18,8 +18,19 @@ pub type Workshop =
   | any_material(Heights)
   | listed(Map<Text, Listing>)  // by the key of each material's name, and in that order
 
+pub spec fn Workshop.makes(self, material: Str, line: Height) -> Bool {
+  match self {
+    :any_material(heights) => heights.has(line)
+    :listed(listings) => {
+      listings.get(unicode.name_key(material)) is some(listing) and listing.heights.has(line)
+    }
+  }
+}
+
 // Returns no heights if the workshop doesn't make the material.
 pub fn Workshop.heights_in(self, material: Str) -> List<Height> {
+  claim every line: Height { result.has(line) == @makes(material, line) }
+
   match self {
     :any_material(heights) => heights
     :listed(listings) => listings.get(unicode.name_key(material))?.heights else []
