@@ -1,5 +1,5 @@
 #!/bin/sh
-# Runs the README's example on the built program.
+# Runs the README's examples on the built program.
 set -eu
 trials=$(dirname "$0")/../examples/trials.csv
 
@@ -14,6 +14,13 @@ END
 
 # The same rows in another order give the same report.
 { head -n 1 "$trials"; tail -n +2 "$trials" | sort -r; } | run - | diff report -
+
+"$PROGRAM" "$trials" --workshop "$(dirname "$trials")/workshop.csv" --share 70 > report
+head -n 2 report > answer
+diff - answer <<'END'
+Recommendation: 0.6 mm in swell paper. It serves 6 of 7 volunteers.
+That meets the goal in 84% of resamples. No available height in this material gets to 95%, but 0.8 mm in resin does.
+END
 
 # A report that can't be written is a failure.
 if [ -c /dev/full ]; then

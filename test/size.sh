@@ -29,3 +29,13 @@ grep -qxF '  The range misses the estimate, so treat both with caution.' report
 # The guessers are a tenth of the panel, so no height serves 95% of it.
 "$PROGRAM" trials.csv --heights 4 --share 95 --resamples 20 > report
 grep -q '^Recommendation: none\. ' report
+
+# A list of 200,000 lines, in 20,000 materials, which leaves out the best one.
+awk 'BEGIN {
+  print "material,height_mm"
+  for (mm = 10; mm >= 1; mm--) for (m = 2; m <= 20001; m++) print "M" m "," mm
+}' | "$PROGRAM" trials.csv --workshop - --resamples 20 > report
+grep -q '^Recommendation: 1 mm in m2\. ' report
+[ "$(grep -o '^m[1-5]:' report | tr -d '\n')" = m2:m3:m4:m5:m1: ]
+[ "$(grep -c '^Note: ' report)" = 19997 ]
+[ "$(grep -c '^In ' report)" = 20000 ]
