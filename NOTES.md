@@ -5,9 +5,9 @@ None.
 
 ## Rules that must always hold
 1. Every line that the report offers, as the recommendation, a material's height or a safer choice,
-   is one that the workshop makes in that very material, and serves the share.
-2. No line that's lower than the recommendation, and that the workshop makes, would serve the share,
-   in any material. The recommendation is none only if no line would.
+   is one that the workshop makes in that very material, and serves the share after losing `--wear`.
+2. No line that's lower than the recommendation, and that the workshop makes, would serve the share
+   once worn, in any material. The recommendation is none only if no line would.
 3. A volunteer who never reached reliable detection counts in the share, as not served.
 4. Luck isn't taken for touch: the guessing rate is one in the number of tiles, and is never fitted.
    Answers that fall short of the reliable rate, or that could be luck, give no threshold.
@@ -22,6 +22,8 @@ None.
 11. Answers that don't fit the curve get that warning, and nothing more. It changes no threshold,
     count, resample, recommendation or exit code.
 12. The workshop's list never changes who counts in the share, or any threshold, range or resample.
+13. Allowing for more wear never gives a lower recommendation, or one where there was none.
+14. Wear never changes a threshold, a range or who is warned of.
 
 ## Other rules
 - "Reliably" is 90% of the time by default, apart from guesses and slips.
@@ -34,12 +36,18 @@ None.
 - Answers that pass at a higher reliability pass at a lower one.
 - `--heights` applies to every material, and `--workshop` gives each its own heights. Exactly one of
   them is required. The trials and the workshop's list can't both come from standard input.
+- Every count of volunteers that a line serves, and every percentage of resamples in which it meets
+  the goal, is of that line once worn. A line that's worn down to nothing serves nobody.
+- "The goal takes" and "Takes a taller line than" have no wear added. Wear can change the ranking,
+  and so which material the others are compared with, and the order of the warnings.
+- `--wear` is read like a workshop's height, but may be 0. Zeros after the sixth place are allowed in
+  both, and a number too large to hold, which is over 9 million km, is refused.
 - The workshop's list is read by the same rules as the trials, and before them. If it's unreadable,
   empty or wrong, even in a material that nobody tried, the exit code is 2. Repeats count once.
-- Materials with the same height are ranked by how many volunteers it serves, then by the exact
-  height that the share needs, and then by name. Those with no height come next, ranked in the same
-  way, each at its own tallest height. Those that the workshop doesn't make come last, ranked by the
-  exact height and then by name.
+- Materials with the same height are ranked by how many volunteers it serves once worn, then by the
+  exact height that the share needs, and then by name. Those with no height come next, ranked in the
+  same way, each at its own tallest height. Those that the workshop doesn't make come last, ranked by
+  the exact height and then by name.
 - A material that's only in the trials, or only in the workshop's list, gets a note.
 - A line that's taller than someone's threshold serves them, even if it's taller than any they tried.
 - Answers that only tie with the reliable rate fall short of it.
