@@ -1,21 +1,21 @@
 // Judges each material on the whole panel, and ranks them.
 import parallel
 import ./evidence { Reliability }
-import ./height { Height }
+import ./height { Height, Wear }
 import ./panel { Share, Threshold, is_lower }
 import ./threshold { Finding }
 import ./trials { Material, Series, Study }
 import ./workshop { Workshop }
 
-pub data Goal { share: Share, reliability: Reliability }
+pub data Goal { share: Share, reliability: Reliability, wear: Wear }
 
 pub data Outcome {
   material: Material,
   findings: List<Finding>,  // one for each volunteer in the study
   available: List<Height>,  // what the workshop makes in this material, which may be nothing
-  height: Height?,          // the lowest available height that serves the share
+  height: Height?,          // the lowest available height that serves the share once worn
   served: Size,             // how many that serves, or the tallest available height if there's none
-  needed: Threshold,        // the height that the share needs, whether or not it can be made
+  needed: Threshold,        // the height that the share needs to feel, whether or not it's made
 }
 
 pub fn thresholds_of(findings: [Finding]) -> List<Threshold> {
@@ -70,13 +70,18 @@ pub spec fn is_judged(outcome: Outcome, workshop: Workshop, goal: Goal) -> Bool 
       outcome.findings.map(finding => finding.threshold()),
       outcome.available,
       goal.share,
+      goal.wear,
     )
 }
 
-// The workshop makes this line in the outcome's very material, and it serves the share.
+// The workshop makes this line in the outcome's very material, and it serves the share once worn.
 pub spec fn Outcome.would_do(self, line: Height, workshop: Workshop, goal: Goal) -> Bool {
   workshop.makes(@material.name, line)
-    and panel.serves_share(@findings.map(finding => finding.threshold()), line, goal.share)
+    and panel.serves_share(
+      @findings.map(finding => finding.threshold()),
+      line - goal.wear,
+      goal.share,
+    )
 }
 
 fn judge(material: Material, workshop: Workshop, goal: Goal) -> Outcome {
@@ -93,14 +98,18 @@ fn judge(material: Material, workshop: Workshop, goal: Goal) -> Outcome {
 
   thresholds = thresholds_of(findings)
   available = workshop.heights_in(material.name)
-  height = panel.lowest_serving(thresholds, available, goal.share)
+  height = panel.lowest_serving(thresholds, available, goal.share, goal.wear)
   counted_at = height else available.max()
   Outcome {
     material,
     findings,
     available,
     height,
-    served: if counted_at is some(line) { panel.count_served(thresholds, line) } else { 0 },
+    served: if counted_at is some(line) {
+      panel.count_served(thresholds, line - goal.wear)
+    } else {
+      0
+    },
     needed: goal.height_needed(thresholds),
   }
 }
@@ -125,23 +134,25 @@ pub fn rank(study: Study, workshop: Workshop, goal: Goal) -> List<Outcome> {
     is_judged(outcome, workshop, goal) and outcome.findings.size == study.volunteers.size
   }
 
-  // The count that the report gives is the true one, and it breaks a tie between heights.
+  // The count that the report gives is the worn line's, and it breaks a tie between heights.
   claim every outcome in result {
     if outcome.height is some(height) {
-      outcome.served
-        == outcome.findings.count(finding => finding is :reached(needed, _) and needed <= height)
+      outcome.served == outcome.findings.count(
+        finding => finding is :reached(needed, _) and needed <= height - goal.wear
+      )
     }
   }
 
   // With no height, it's the count at the tallest that can be made.
   claim every outcome in result {
     if outcome.height is none and outcome.tallest() is some(tallest) {
-      outcome.served
-        == outcome.findings.count(finding => finding is :reached(needed, _) and needed <= tallest)
+      outcome.served == outcome.findings.count(
+        finding => finding is :reached(needed, _) and needed <= tallest - goal.wear
+      )
     }
   }
 
-  // The height that the goal is said to take counts everyone too.
+  // The height that the goal is said to take counts everyone too, and has no wear added.
   claim every outcome in result {
     every height: Height {
       panel.is_served(outcome.needed, height) == panel.serves_share(

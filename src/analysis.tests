@@ -1,12 +1,17 @@
 import ./simulated { header, rows_from, rows_guessing }
 
-fn ranking_in(made: Workshop, rows: [Text], share: Share) -> List<(Text, Height?, Size)> {
-  rank(trials.read_study(header + rows.join("")), made, Goal { share, reliability: 90 })
+fn ranking_in(
+  made: Workshop,
+  rows: [Text],
+  share: Share,
+  wear: Wear = 0,
+) -> List<(Text, Height?, Size)> {
+  rank(trials.read_study(header + rows.join("")), made, Goal { share, reliability: 90, wear })
     .map(outcome => (outcome.material.name, outcome.height, outcome.served))
 }
 
-fn ranking(rows: [Text], share: Share) -> List<(Text, Height?, Size)> {
-  ranking_in(:any_material([0.6, 0.2, 0.4]), rows, share)
+fn ranking(rows: [Text], share: Share, wear: Wear = 0) -> List<(Text, Height?, Size)> {
+  ranking_in(:any_material([0.6, 0.2, 0.4]), rows, share, wear)
 }
 
 fn making(lines: Str) -> Workshop { workshop.read_list("material,height_mm\n" + lines) }
@@ -70,4 +75,24 @@ test "someone who only tried a material that isn't made still counts" {
   rows = [rows_from("Ann", "a", 0.1), rows_from("Bob", "b", 0.1)]
   expect ranking_in(making("a,1"), rows, 50) == [("a", 1, 1), ("b", none, 0)]
   expect ranking_in(making("a,1"), rows, 51) == [("a", none, 1), ("b", none, 0)]
+}
+
+test "a tie between materials goes by how many the worn line serves" {
+  rows = [
+    rows_from("Ann", "a", 0.25),
+    rows_from("Bob", "a", 0.5),
+    rows_from("Ann", "b", 0.35),
+    rows_from("Bob", "b", 0.4),
+  ]
+  expect ranking(rows, 50, wear: 0.05) == [("a", 0.4, 1), ("b", 0.4, 1)]
+}
+
+test "wear raises each material's height, and with none its tallest is counted once worn" {
+  rows = [rows_from("Ann", "a", 0.2), rows_from("Ann", "b", 0.4), rows_from("Ann", "c", 0.6)]
+  expect ranking(rows, 100, wear: 0.1) == [("a", 0.4, 1), ("b", 0.6, 1), ("c", none, 0)]
+}
+
+test "a material whose lines all wear away still comes before one that isn't made" {
+  rows = [rows_from("Ann", "a", 0.1), rows_from("Ann", "b", 0.2)]
+  expect ranking_in(making("b,0.5"), rows, 100, wear: 1) == [("b", none, 0), ("a", none, 0)]
 }

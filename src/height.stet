@@ -3,6 +3,9 @@
 pub type Millimeters = Decimal(6)
 pub type Height = Millimeters where it > 0
 
+// The height that a line loses while it's on show. It may be more than the line has.
+pub type Wear = Millimeters where it >= 0
+
 // Reads a height exactly as it's written, and returns none if that would take rounding.
 pub fn read_exact(text: Str) -> Height? { Height.of(try Millimeters.read(text)) }
 

@@ -133,7 +133,7 @@ fn main() -> u8 {
   text = bytes.utf8() else return stop(bad_trials, "the trials must be saved as UTF-8 text")
   study = trials.read_study(text) catch problem { return stop(bad_trials, problem.message()) }
 
-  goal = Goal { share: options.share, reliability: options.reliability }
+  goal = Goal { share: options.share, reliability: options.reliability, wear: 0 }
   plan = Plan { resamples: options.resamples, seed: options.seed }
   io.write_stdout(estimate(study, made, goal, plan)) catch e {
     return stop(output_lost, "the report is incomplete: {e}")

@@ -1,5 +1,5 @@
 // What a panel of volunteers can feel, given each one's threshold. All of this is exact.
-import ./height { Height }
+import ./height { Height, Millimeters, Wear }
 
 // The lowest height that someone feels reliably, or none if they never reached reliable detection.
 pub type Threshold = Height?
@@ -7,8 +7,9 @@ pub type Threshold = Height?
 // A percentage of the volunteers.
 pub type Share = Int where 1 <= it <= 100
 
-pub fn is_served(threshold: Threshold, height: Height) -> Bool {
-  claim if threshold is none { not result }
+// `height` is what the finger meets. It's 0 or less if the line has worn away, which serves nobody.
+pub fn is_served(threshold: Threshold, height: Millimeters) -> Bool {
+  claim if threshold is none or height <= 0 { not result }
   claim if threshold is some(needed) { result == (height >= needed) }
 
   threshold is some(lowest) and lowest <= height
@@ -22,7 +23,7 @@ pub fn is_lower(a: Height?, b: Height?) -> Bool {
   a is some(low) and if b is some(high) { low < high } else { true }
 }
 
-pub fn count_served(thresholds: [Threshold], height: Height) -> Size {
+pub fn count_served(thresholds: [Threshold], height: Millimeters) -> Size {
   thresholds.count(threshold => is_served(threshold, height))
 }
 
@@ -34,28 +35,37 @@ pub fn quorum(panel_size: Size, share: Share) -> Size {
   (panel_size * share).ceil_div(100)
 }
 
-pub spec fn serves_share(thresholds: [Threshold], height: Height, share: Int) -> Bool {
+pub spec fn serves_share(thresholds: [Threshold], height: Millimeters, share: Int) -> Bool {
   thresholds.count(threshold => is_served(threshold, height)) * 100 >= thresholds.size * share
 }
 
-// Whether `choice` is the lowest available height that serves the share, or none if none does.
+// Whether `choice` is the lowest available height that serves the share once worn, or none if none
+// does.
 pub spec fn is_lowest_serving(
   choice: Height?,
   thresholds: [Threshold],
   available: [Height],
   share: Int,
+  wear: Wear,
 ) -> Bool {
   if choice is some(chosen) {
-    available.has(chosen) and serves_share(thresholds, chosen, share) and every other in available {
-      other >= chosen or not serves_share(thresholds, other, share)
-    }
+    available.has(chosen)
+      and serves_share(thresholds, chosen - wear, share)
+      and every other in available {
+        other >= chosen or not serves_share(thresholds, other - wear, share)
+      }
   } else {
-    every other in available { not serves_share(thresholds, other, share) }
+    every other in available { not serves_share(thresholds, other - wear, share) }
   }
 }
 
-pub fn lowest_serving(thresholds: [Threshold], available: [Height], share: Share) -> Height? {
-  claim is_lowest_serving(result, thresholds, available, share)
+pub fn lowest_serving(
+  thresholds: [Threshold],
+  available: [Height],
+  share: Share,
+  wear: Wear,
+) -> Height? {
+  claim is_lowest_serving(result, thresholds, available, share, wear)
 
   // Leaving out those who never reached reliable detection can't produce a recommendation.
   claim if thresholds.count(threshold => threshold is none) * 100
@@ -64,7 +74,7 @@ pub fn lowest_serving(thresholds: [Threshold], available: [Height], share: Share
   }
 
   needed = quorum(thresholds.size, share)
-  available.filter(height => count_served(thresholds, height) >= needed).min()
+  available.filter(height => count_served(thresholds, height - wear) >= needed).min()
 }
 
 // The lowest height, available or not, that serves `count` of the thresholds.

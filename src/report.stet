@@ -3,7 +3,7 @@
 import printf
 import ./analysis { Goal, Outcome }
 import ./bootstrap { Plan, Range }
-import ./height { Height, with_unit }
+import ./height { Height, Wear, with_unit }
 import ./panel
 import ./section { Section, lowest_safe_line }
 import ./threshold { Finding, Shortfall }
@@ -27,15 +27,16 @@ fn recommendation(best: Outcome) -> Text {
 }
 
 // `others` is where to look for a safe line, if this material has none.
-fn describe_confidence(height: Height, section: Section, others: [Section]) -> Text {
-  held = "That meets the goal in {section.uncertainty.percent_meeting_goal(height)}% of resamples."
+fn describe_confidence(height: Height, wear: Wear, section: Section, others: [Section]) -> Text {
+  percent = section.uncertainty.percent_meeting_goal(height, wear)
+  held = "That meets the goal in {percent}% of resamples."
   wanted = "{uncertainty.safe_percent}%"
-  if section.safe_height() is some(safe) {
+  if section.safe_height(wear) is some(safe) {
     return if safe == height { held } else { "{held} To get to {wanted}, use {with_unit(safe)}." }
   }
 
   falls_short = "{held} No available height in this material gets to {wanted}"
-  line = lowest_safe_line(others) else return "{falls_short}."
+  line = lowest_safe_line(others, wear) else return "{falls_short}."
   material = others[line.place].outcome.material.name
   "{falls_short}, but {with_unit(line.height)} in {printable(material)} does."
 }
@@ -112,13 +113,13 @@ fn setting_lines(study: Study, workshop: Workshop, goal: Goal, plan: Plan) -> Li
   lines
 }
 
-fn material_lines(section: Section) -> List<Text> {
+fn material_lines(section: Section, wear: Wear) -> List<Text> {
   outcome = section.outcome
   name = printable(outcome.material.name)
   var lines = List<Text>()
   if outcome.height is some(height) {
     lines.push("{name}: {with_unit(height)}, which {serves(outcome)}.")
-    lines.push("  {describe_confidence(height, section, others: [])}")
+    lines.push("  {describe_confidence(height, wear, section, others: [])}")
   } else if outcome.tallest() is some(tallest) {
     lines.push("{name}: none. The tallest height, {with_unit(tallest)}, {serves(outcome)}.")
   } else {
@@ -215,7 +216,7 @@ pub fn write(
   best = sections[0]
   var lines: List<Text> = [recommendation(best.outcome)]
   if best.outcome.height is some(height) {
-    lines.push(describe_confidence(height, best, others: sections[1..]))
+    lines.push(describe_confidence(height, goal.wear, best, others: sections[1..]))
   }
 
   lines.append(note_lines(study, workshop))
@@ -228,7 +229,7 @@ pub fn write(
 
   lines.extend(["", "Materials, best first"])
   for place, section in sections {
-    lines.append(material_lines(section))
+    lines.append(material_lines(section, goal.wear))
     if place > 0 { lines.push("  {comparison(section, best)}") }
   }
 

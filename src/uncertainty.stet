@@ -1,7 +1,7 @@
 // Repeats a material's judgment on each resample of its volunteers' trials.
 import ./analysis { Goal }
 import ./bootstrap { Plan, Range }
-import ./height { Height }
+import ./height { Height, Wear }
 import ./panel { Share, Threshold }
 import ./trials { Material }
 
@@ -40,8 +40,8 @@ pub fn measure(volunteers: [Text], material: Material, goal: Goal, plan: Plan) -
 }
 
 // These percentages round down, so that 100 means every resample.
-pub fn Uncertainty.percent_meeting_goal(self, height: Height) -> Int {
-  panel.count_served(@needed, height) * 100 / @needed.size
+pub fn Uncertainty.percent_meeting_goal(self, height: Height, wear: Wear) -> Int {
+  panel.count_served(@needed, height - wear) * 100 / @needed.size
 }
 
 pub fn Uncertainty.percent_needing_less(self, other: Uncertainty) -> Int {
@@ -53,9 +53,9 @@ pub fn Uncertainty.percent_needing_less(self, other: Uncertainty) -> Int {
   count * 100 / @needed.size
 }
 
-// The lowest available height that meets the goal in nearly every resample.
-pub fn Uncertainty.safe_height(self, available: [Height]) -> Height? {
-  claim panel.is_lowest_serving(result, @needed, available, safe_percent)
+// The lowest available height that, once worn, meets the goal in nearly every resample.
+pub fn Uncertainty.safe_height(self, available: [Height], wear: Wear) -> Height? {
+  claim panel.is_lowest_serving(result, @needed, available, safe_percent, wear)
 
-  panel.lowest_serving(@needed, available, safe_percent)
+  panel.lowest_serving(@needed, available, safe_percent, wear)
 }
