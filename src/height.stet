@@ -15,7 +15,7 @@ pub fn read_rounded(text: Str) -> Height? {
   Height.of(try Millimeters.from_float(try text.to_float(), :half_even))
 }
 
-pub fn with_unit(height: Height) -> Text { "{height.text().without_trailing_zeros()} mm" }
+pub fn with_unit(height: Millimeters) -> Text { "{height.text().without_trailing_zeros()} mm" }
 
 expect read_exact("0.25") == 0.25
 expect read_exact(each("", "0", "-1", "0.1234567", "0.3mm", "nan")) is none

@@ -5,7 +5,7 @@ import system
 import ./analysis { Goal }
 import ./bootstrap { Plan, Resamples }
 import ./evidence { Reliability }
-import ./height
+import ./height { Millimeters, Wear }
 import ./panel { Share }
 import ./report
 import ./section { Section }
@@ -23,6 +23,7 @@ data Options {
   trials: cli.FileOrDash,
   workshop: cli.FileOrDash?,      // the heights that can be made in each material
   heights: HeightList?,           // those that can be made in every material, in mm, as in 0.2,0.3
+  wear: Allowance = no_wear,      // the height that a line will lose while it's on show
   share: Share = 80,              // how many of the volunteers to serve
   reliability: Reliability = 90,  // how often each must feel the line
   resamples: Resamples = 1000,    // how many times to resample the trials
@@ -35,6 +36,7 @@ Options is cli.Cli {
   trials as "TRIALS",
   workshop as "--workshop FILE",
   heights as "--heights LIST",
+  wear as "--wear MM",
   share as "--share PERCENT",
   reliability as "--reliability PERCENT"
 }
@@ -53,6 +55,20 @@ HeightList is FromText {
     for word in text.split(',') { heights.push(try height.read_exact(word.trim())) }
     HeightList { heights: try workshop.heights_of(heights) }
   }
+}
+
+data Allowance { mm: Wear }
+
+const no_wear = Allowance { mm: 0 }
+
+Allowance is Shown {
+  fn text(self) -> Text { @mm.text().without_trailing_zeros() }
+}
+
+Allowance is FromText {
+  misfit = "must be a number from 0 up in mm, with up to six places, as in 0.1"
+
+  fn read(text: Str) -> Allowance? { Allowance { mm: try Wear.of(try Millimeters.read(text)) } }
 }
 
 const bad_trials: u8 = 1
@@ -114,6 +130,7 @@ fn main() -> u8 {
       and identical(made, listed)
       and goal.share == options.share
       and goal.reliability == options.reliability
+      and goal.wear == options.wear.mm
       and plan.resamples == options.resamples
       and plan.seed == options.seed
   }
@@ -133,7 +150,7 @@ fn main() -> u8 {
   text = bytes.utf8() else return stop(bad_trials, "the trials must be saved as UTF-8 text")
   study = trials.read_study(text) catch problem { return stop(bad_trials, problem.message()) }
 
-  goal = Goal { share: options.share, reliability: options.reliability, wear: 0 }
+  goal = Goal { share: options.share, reliability: options.reliability, wear: options.wear.mm }
   plan = Plan { resamples: options.resamples, seed: options.seed }
   io.write_stdout(estimate(study, made, goal, plan)) catch e {
     return stop(output_lost, "the report is incomplete: {e}")

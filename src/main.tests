@@ -1233,3 +1233,229 @@ test "any list gets the offers that its lines would one by one, and moves no ran
     expect elsewhere > 20 and 5 < refused < 50
   })
 }
+
+const tenths = "0.2,0.3,0.4,0.5,0.6,0.7,0.8,0.9,1"
+
+test "wear raises the recommendation and the safer height" with scenarios {
+  with_tool(() => {
+    study = header + resin_rows
+    expect run_command("- --heights {tenths} --wear 0.1", input: study) == CommandResult {
+      stdout: """
+        Recommendation: 0.5 mm in resin. It serves 2 of 2 volunteers.
+        That meets the goal in 87% of resamples. To get to 95%, use 0.6 mm.
+
+        The goal is to serve 80% of the volunteers, which takes 2 of 2.
+        Served means feeling the line 90% of the time, apart from guesses and slips.
+        The lines on offer allow for 0.1 mm of wear.
+        The workshop can make 0.2 mm, 0.3 mm, 0.4 mm, 0.5 mm, 0.6 mm, 0.7 mm, 0.8 mm, 0.9 mm, 1 mm.
+        A range is the middle 90% of 1000 resamples of the trials, with seed 1.
+
+        Materials, best first
+        resin: 0.5 mm, which serves 2 of 2 volunteers.
+          That meets the goal in 87% of resamples. To get to 95%, use 0.6 mm.
+          The goal takes 0.317 mm. Range 0.233 mm to 0.449 mm.
+
+        Lowest reliable height for each volunteer in resin
+        Ann: 0.239 mm. Feels 0.153 mm half the time, and slips on 1% of trials.
+          Range 0.169 mm to 0.346 mm. 25 of 32 right, from 0.1 mm to 0.8 mm.
+        Ben: 0.317 mm. Feels 0.197 mm half the time, and slips on 2% of trials.
+          Range 0.216 mm to 0.444 mm. 23 of 32 right, from 0.1 mm to 0.8 mm.
+
+        """,
+    }
+  })
+}
+
+test "a wear of 0 is the default, and isn't mentioned" with scenarios {
+  with_tool(() => {
+    arguments = "- --heights {tenths} {each("--wear 0", "--wear 0.000000", "")}"
+    expect run_command(arguments, input: header + resin_rows) == CommandResult {
+      stdout: """
+        Recommendation: 0.4 mm in resin. It serves 2 of 2 volunteers.
+        That meets the goal in 87% of resamples. To get to 95%, use 0.5 mm.
+
+        The goal is to serve 80% of the volunteers, which takes 2 of 2.
+        Served means feeling the line 90% of the time, apart from guesses and slips.
+        The workshop can make 0.2 mm, 0.3 mm, 0.4 mm, 0.5 mm, 0.6 mm, 0.7 mm, 0.8 mm, 0.9 mm, 1 mm.
+        A range is the middle 90% of 1000 resamples of the trials, with seed 1.
+
+        Materials, best first
+        resin: 0.4 mm, which serves 2 of 2 volunteers.
+          That meets the goal in 87% of resamples. To get to 95%, use 0.5 mm.
+          The goal takes 0.317 mm. Range 0.233 mm to 0.449 mm.
+
+        Lowest reliable height for each volunteer in resin
+        Ann: 0.239 mm. Feels 0.153 mm half the time, and slips on 1% of trials.
+          Range 0.169 mm to 0.346 mm. 25 of 32 right, from 0.1 mm to 0.8 mm.
+        Ben: 0.317 mm. Feels 0.197 mm half the time, and slips on 2% of trials.
+          Range 0.216 mm to 0.444 mm. 23 of 32 right, from 0.1 mm to 0.8 mm.
+
+        """,
+    }
+  })
+}
+
+test "wear is the same in every material of a workshop's list" with scenarios {
+  with_tool(() => {
+    list = list_header
+      + "resin,0.3\nresin,0.4\nresin,0.5\nresin,0.6\nresin,0.7\nresin,0.8\n"
+      + "swell paper,0.4\nswell paper,0.6\nswell paper,0.8\nswell paper,1\nswell paper,1.2\n"
+    expect run_with_list(list, header + resin_rows + paper_rows, "--wear 0.20") == CommandResult {
+      stdout: """
+        Recommendation: 0.6 mm in resin. It serves 2 of 2 volunteers.
+        That meets the goal in 87% of resamples. To get to 95%, use 0.7 mm.
+
+        The goal is to serve 80% of the volunteers, which takes 2 of 2.
+        Served means feeling the line 90% of the time, apart from guesses and slips.
+        The lines on offer allow for 0.2 mm of wear.
+        In resin, the workshop can make 0.3 mm, 0.4 mm, 0.5 mm, 0.6 mm, 0.7 mm, 0.8 mm.
+        In swell paper, the workshop can make 0.4 mm, 0.6 mm, 0.8 mm, 1 mm, 1.2 mm.
+        A range is the middle 90% of 1000 resamples of the trials, with seed 1.
+
+        Materials, best first
+        resin: 0.6 mm, which serves 2 of 2 volunteers.
+          That meets the goal in 87% of resamples. To get to 95%, use 0.7 mm.
+          The goal takes 0.317 mm. Range 0.233 mm to 0.449 mm.
+        swell paper: 0.8 mm, which serves 2 of 2 volunteers.
+          That meets the goal in 86% of resamples. To get to 95%, use 1 mm.
+          The goal takes 0.467 mm. Range 0.344 mm to 0.702 mm.
+          Takes a taller line than resin in 89% of resamples, and a lower one in 9%.
+
+        Lowest reliable height for each volunteer in resin
+        Ann: 0.239 mm. Feels 0.153 mm half the time, and slips on 1% of trials.
+          Range 0.169 mm to 0.346 mm. 25 of 32 right, from 0.1 mm to 0.8 mm.
+        Ben: 0.317 mm. Feels 0.197 mm half the time, and slips on 2% of trials.
+          Range 0.216 mm to 0.444 mm. 23 of 32 right, from 0.1 mm to 0.8 mm.
+
+        Lowest reliable height for each volunteer in swell paper
+        Ann: 0.345 mm. Feels 0.221 mm half the time, and slips on 2% of trials.
+          Range 0.24 mm to 0.465 mm. 22 of 32 right, from 0.1 mm to 0.8 mm.
+        Ben: 0.467 mm. Feels 0.278 mm half the time, and slips on 2% of trials.
+          Range 0.305 mm to 0.701 mm. 20 of 32 right, from 0.1 mm to 0.8 mm.
+
+        """,
+    }
+  })
+}
+
+test "a line may wear down to exactly the height that's needed" with scenarios {
+  with_tool(() => {
+    study = header + rows_for("Ann", "resin", answers(4, [(0.2, 16, 0), (0.4, 16, 0)]))
+    expect run_command("- --heights 0.2,0.3,0.4 --wear 0.1", input: study) == CommandResult {
+      stdout: """
+        Recommendation: 0.3 mm in resin. It serves 1 of 1 volunteer.
+        That meets the goal in 100% of resamples.
+
+        The goal is to serve 80% of the volunteers, which takes 1 of 1.
+        Served means feeling the line 90% of the time, apart from guesses and slips.
+        The lines on offer allow for 0.1 mm of wear.
+        The workshop can make 0.2 mm, 0.3 mm, 0.4 mm.
+        A range is the middle 90% of 1000 resamples of the trials, with seed 1.
+
+        Materials, best first
+        resin: 0.3 mm, which serves 1 of 1 volunteer.
+          That meets the goal in 100% of resamples.
+          The goal takes 0.2 mm. Range 0.2 mm to 0.2 mm.
+
+        Lowest reliable height for each volunteer in resin
+        Ann: 0.2 mm, the lowest that they tried.
+          Range 0.2 mm to 0.2 mm. 32 of 32 right, from 0.2 mm to 0.4 mm.
+
+        """,
+    }
+  })
+}
+
+test "with no recommendation, the tallest line is counted once worn" with scenarios {
+  with_tool(() => {
+    study = header + resin_rows + out_of_eight("Cy", "resin", [2, 2, 2, 2])
+    expect run_command("- --heights 0.3,0.4 --wear 0.1", input: study) == CommandResult {
+      stdout: """
+        Recommendation: none. No height that the workshop can make serves enough volunteers.
+
+        The goal is to serve 80% of the volunteers, which takes 3 of 3.
+        Served means feeling the line 90% of the time, apart from guesses and slips.
+        The lines on offer allow for 0.1 mm of wear.
+        The workshop can make 0.3 mm, 0.4 mm.
+        A range is the middle 90% of 1000 resamples of the trials, with seed 1.
+
+        Materials, best first
+        resin: none. The tallest height, 0.4 mm, serves 1 of 3 volunteers.
+          Too few reached reliable detection for any height to do. Not reached in nearly all resamples.
+
+        Lowest reliable height for each volunteer in resin
+        Ann: 0.239 mm. Feels 0.153 mm half the time, and slips on 1% of trials.
+          Range 0.169 mm to 0.346 mm. 25 of 32 right, from 0.1 mm to 0.8 mm.
+        Ben: 0.317 mm. Feels 0.197 mm half the time, and slips on 2% of trials.
+          Range 0.216 mm to 0.444 mm. 23 of 32 right, from 0.1 mm to 0.8 mm.
+        Cy: not served, never reached reliable detection.
+          Not reached in nearly all resamples. 8 of 32 right, from 0.1 mm to 0.8 mm.
+
+        """,
+    }
+  })
+}
+
+test "a warning is of the fresh tile, whatever the wear" with scenarios {
+  with_tool(() => {
+    ann = answers(4, [(0.2, 40, 0), (0.25, 3, 3), (0.4, 16, 0)])
+    study = header + rows_for("Ann", "resin", ann)
+    expect run_command("- --heights {tenths} --wear 0.1", input: study) == CommandResult {
+      stdout: """
+        Recommendation: 0.3 mm in resin. It serves 1 of 1 volunteer.
+        That meets the goal in 82% of resamples. To get to 95%, use 0.4 mm.
+        Warning: Ann missed 3 of 6 trials at 0.25 mm in resin, a height that counts as serving them.
+
+        The goal is to serve 80% of the volunteers, which takes 1 of 1.
+        Served means feeling the line 90% of the time, apart from guesses and slips.
+        The lines on offer allow for 0.1 mm of wear.
+        The workshop can make 0.2 mm, 0.3 mm, 0.4 mm, 0.5 mm, 0.6 mm, 0.7 mm, 0.8 mm, 0.9 mm, 1 mm.
+        A range is the middle 90% of 1000 resamples of the trials, with seed 1.
+
+        Materials, best first
+        resin: 0.3 mm, which serves 1 of 1 volunteer.
+          That meets the goal in 82% of resamples. To get to 95%, use 0.4 mm.
+          The goal takes 0.2 mm. Range 0.2 mm to 0.251 mm.
+
+        Lowest reliable height for each volunteer in resin
+        Ann: 0.2 mm, the lowest that they tried.
+          Range 0.2 mm to 0.251 mm. 59 of 62 right, from 0.2 mm to 0.4 mm.
+
+        """,
+    }
+  })
+}
+
+test "a wear that isn't a number from 0 up, with up to six places, is refused" with scenarios {
+  with_tool(() => {
+    study = header + "Ann,resin,0.2,4,yes\n".repeat(8)
+    for wear in ["-0.1", "0.1234567", "-0.0000001", "0.1mm", "0,1", "nan", "inf", "1e300"] {
+      expect run_command("- --heights 0.2,0.3,0.4 --wear {wear}", input: study) == refusal(
+        "--wear must be a number from 0 up in mm, with up to six places, as in 0.1 (see --help)"
+      )
+    }
+
+    for wear in ["--wear", "--wear=", "--wear -x", "--wear 0.1 --wear 0.1"] {
+      result = run_command("- --heights 1 {wear}", input: study)
+      expect result.exit_code == 2 and result.stdout == "" and result.stderr.contains("--wear")
+    }
+  })
+}
+
+test "the largest wear leaves no line to offer" with scenarios {
+  with_tool(() => {
+    largest = "9223372036854.775807"
+    expect first_line("study.csv --heights 0.000001,{largest} --share 1 --wear {largest}")
+      == no_recommendation
+  })
+}
+
+test "the help has --wear and its default" with scenarios {
+  with_tool(() => {
+    expect run_command("--help").stdout
+      .lines()
+      .has(
+        "  --wear MM              the height that a line will lose while it's on show (0 by default)"
+      )
+  })
+}

@@ -106,6 +106,10 @@ fn setting_lines(study: Study, workshop: Workshop, goal: Goal, plan: Plan) -> Li
     "The goal is to serve {goal.share}% of the volunteers, which takes {quorum} of {panel_size}.",
     "Served means feeling the line {goal.reliability}% of the time, apart from guesses and slips.",
   ]
+  if goal.wear > 0 {
+    lines.push("The lines on offer allow for {with_unit(goal.wear)} of wear.")
+  }
+
   lines.append(workshop_lines(study, workshop))
   lines.push(
     "A range is the middle 90% of {plan.resamples} resamples of the trials, with seed {plan.seed}."
