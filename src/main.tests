@@ -1191,19 +1191,24 @@ fn measurements_in(printed: Str) -> List<Text> {
     .sorted()
 }
 
+fn drawn_study(materials: [Text], edit rng: random.Rng) -> Text {
+  var study: Text = header
+  for material in materials {
+    for name in ["Ann", "Ben"] {
+      person = Person { half_mm: 0.1 + 0.15 * rng.float() }
+      study.add(rows_for(name, material, person.session(4, rng.between(3, 8), edit rng)))
+    }
+  }
+
+  study
+}
+
 test "any list gets the offers that its lines would one by one, and moves no range" with scenarios {
   with_tool(() => {
     var rng = random.new(1), elsewhere = 0, refused = 0
     materials: List<Text> = ["paper", "resin", "vinyl", "wood"]
     for _ in 0..30 {
-      var study: Text = header
-      for material in materials {
-        for name in ["Ann", "Ben"] {
-          person = Person { half_mm: 0.1 + 0.15 * rng.float() }
-          study.add(rows_for(name, material, person.session(4, rng.between(3, 8), edit rng)))
-        }
-      }
-
+      study = drawn_study(materials, edit rng)
       options = "--share {[50, 100][rng.below(2)]} --resamples 20"
       var verdicts = List<Verdict>(), alone = ""
       for mm in [0.2, 0.3, 0.4, 0.6, 1.0] {
@@ -1457,5 +1462,85 @@ test "the help has --wear and its default" with scenarios {
       .has(
         "  --wear MM              the height that a line will lose while it's on show (0 by default)"
       )
+  })
+}
+
+fn from_tenths(count: Int) -> F64 { F64(count) / 10.0 }
+
+test "with wear, each line is offered as a fresh one that much lower would be" with scenarios {
+  with_tool(() => {
+    var rng = random.new(1), safer = 0, elsewhere = 0, refused = 0
+    materials: List<Text> = ["paper", "resin", "vinyl", "wood"]
+    for _ in 0..20 {
+      study = drawn_study(materials, edit rng)
+      options = "--share {[50, 100][rng.below(2)]} --resamples 20"
+      wear = rng.between(1, 5)
+      var verdicts = List<Verdict>()
+      for left in [2, 3, 4, 6, 10] {
+        fresh = run_command("- --heights {from_tenths(left)} {options}", input: study).stdout
+        for material in materials {
+          verdicts.push(verdict_in(fresh, material, from_tenths(left + wear)))
+        }
+      }
+
+      for _ in 0..10 {
+        var made = copy verdicts
+        for _ in 0..rng.between(8, 19) { _ = made.remove(rng.below(made.size)) }
+        list = list_header + made.map(line => "{line.material},{line.mm}").join("\n")
+        printed = run_with_list(list, study, "{options} --wear {from_tenths(wear)}").stdout
+        expect_plain_offers(printed, made)
+
+        if printed.contains("95%, use") { safer += 1 }
+        if printed.contains("95%, but") { elsewhere += 1 }
+        if printed.starts_with(no_recommendation) { refused += 1 }
+      }
+    }
+
+    expect safer > 20 and elsewhere > 10 and 3 < refused < 50
+  })
+}
+
+fn sorted_lines(printed: Str, start: Str) -> List<Text> {
+  printed.lines().filter(line => line.starts_with(start)).map(line => "{line}").sorted()
+}
+
+fn best_material(printed: Str) -> Text {
+  ranking = printed.cut_text("Materials, best first\n").1 else panic("there's a ranking")
+  ranking.cut(':').0
+}
+
+test "more wear never lowers the answer, or changes what fingers felt" with scenarios {
+  with_tool(() => {
+    var rng = random.new(1), reranked = 0
+    failed_rows = rows_for("Ann", "zinc", answers(4, [(0.3, 60, 0), (0.8, 2, 6)]))
+    for _ in 0..20 {
+      study = drawn_study(["paper", "resin"], edit rng) + failed_rows
+      var list: Text = list_header
+      for material in ["paper", "resin", "zinc"] {
+        for _ in 0..3 { list.add("{material},{from_tenths(rng.between(2, 12))}\n") }
+      }
+
+      options = "--share {[50, 100][rng.below(2)]} --resamples 20"
+      fresh = run_with_list(list, study, options).stdout
+      expect fresh.contains("Warning")
+
+      var last_mm = 0.0
+      for wear in ["0", "0.000001", "0.05", "0.1", "0.25", "0.6", "2"] {
+        worn = run_with_list(list, study, "{options} --wear {wear}").stdout
+        mm = heights_in(worn.lines()[0]).first() else F64.infinity()
+        expect mm >= last_mm
+        last_mm = mm
+
+        expect measurements_in(worn) == measurements_in(fresh)
+        expect sorted_lines(worn, "Warning") == sorted_lines(fresh, "Warning")
+        if best_material(worn) == best_material(fresh) {
+          expect sorted_lines(worn, "  Takes") == sorted_lines(fresh, "  Takes")
+        } else {
+          reranked += 1
+        }
+      }
+    }
+
+    expect 10 < reranked < 70
   })
 }
