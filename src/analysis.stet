@@ -131,7 +131,20 @@ pub fn rank(study: Study, workshop: Workshop, goal: Goal) -> List<Outcome> {
   }
 
   claim every outcome in result {
+    any material in study.materials { identical(outcome.material, material) }
+  }
+
+  claim every outcome in result {
     is_judged(outcome, workshop, goal) and outcome.findings.size == study.volunteers.size
+  }
+
+  // The share never loses a line to wear: that many volunteers have at least the wear to spare.
+  claim every outcome in result {
+    if outcome.height is some(height) {
+      outcome.findings.count(finding => {
+        finding is :reached(needed, _) and height - needed >= goal.wear
+      }) * 100 >= study.volunteers.size * goal.share
+    }
   }
 
   // The count that the report gives is the worn line's, and it breaks a tie between heights.
@@ -203,4 +216,27 @@ pub fn rank(study: Study, workshop: Workshop, goal: Goal) -> List<Outcome> {
   var outcomes = study.materials.map(material => judge(material, workshop, goal))
   outcomes.sort_with((a, b) => a.beats(b))
   outcomes
+}
+
+// Nothing calls this. It's here for its claim, in which none is above every height.
+pub fn more_wear_is_never_lower(study: Study, workshop: Workshop, goal: Goal, more: Wear) -> Bool {
+  require more >= goal.wear and study.materials.size > 0
+
+  claim result
+
+  with_less = rank(study, workshop, goal)
+  best = rank(study, workshop, Goal { ..goal, wear: more })[0]
+  prove any outcome in with_less { identical(outcome.material, best.material) }
+  prove every outcome in with_less {
+    if identical(outcome.material, best.material) {
+      outcome.findings.map(finding => finding.threshold())
+        == best.findings.map(finding => finding.threshold())
+    }
+  }
+
+  prove if best.height is some(line) {
+    any outcome in with_less { outcome.would_do(line, workshop, goal) }
+  }
+
+  not is_lower(best.height, with_less[0].height)
 }

@@ -59,3 +59,11 @@ pub fn Uncertainty.safe_height(self, available: [Height], wear: Wear) -> Height?
 
   panel.lowest_serving(@needed, available, safe_percent, wear)
 }
+
+// Nothing calls this. It's here for its claim.
+pub fn wear_moves_no_range(volunteers: [Text], material: Material, goal: Goal, plan: Plan) -> Bool {
+  claim result
+
+  measure(volunteers, material, goal, plan)
+    == measure(volunteers, material, Goal { ..goal, wear: 0 }, plan)
+}
