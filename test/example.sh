@@ -22,6 +22,14 @@ Recommendation: 0.6 mm in swell paper. It serves 6 of 7 volunteers.
 That meets the goal in 84% of resamples. No available height in this material gets to 95%, but 0.8 mm in resin does.
 END
 
+"$PROGRAM" "$trials" --heights 0.2,0.3,0.4,0.5,0.6,0.8 --share 70 --wear 0.1 > report
+sed -n '1,2p;6p' report > answer
+diff - answer <<'END'
+Recommendation: 0.5 mm in resin. It serves 5 of 7 volunteers.
+That meets the goal in 65% of resamples. To get to 95%, use 0.8 mm.
+The lines on offer allow for 0.1 mm of wear.
+END
+
 # A report that can't be written is a failure.
 if [ -c /dev/full ]; then
   code=0

@@ -30,6 +30,10 @@ grep -qxF '  The range misses the estimate, so treat both with caution.' report
 "$PROGRAM" trials.csv --heights 4 --share 95 --resamples 20 > report
 grep -q '^Recommendation: none\. ' report
 
+# With this wear, 1 mm ends up as 0.5 mm, and nothing is left of the lower lines.
+"$PROGRAM" trials.csv --heights 0.1,0.3,0.5,1,2,4 --wear 0.5 --resamples 20 > report
+grep -q '^Recommendation: 1 mm in m1\. ' report
+
 # A list of 200,000 lines, in 20,000 materials, which leaves out the best one.
 awk 'BEGIN {
   print "material,height_mm"
