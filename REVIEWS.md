@@ -62,3 +62,78 @@ These aren't counted as bugs, but each could mislead. Ann is the only volunteer,
   heights took 3 s, and a million resamples of the example took 28 s.
 - Gaps that the owner has settled, such as luck at the threshold itself and a line that's taller than
   any that was tried. They behave as NOTES.md says.
+
+## 2027-01-08, at b7dcf27
+
+A second review of the same code, which looked mostly at whether the model's answers make sense. It
+found one bug: thresholds can come out lower than README.md says. The bug above is still open.
+
+### Bug: a shallow curve's threshold comes out low by more than README.md's "up to a quarter"
+
+**Input.** Volunteers who follow README.md's own curve. Each feels 0.14 mm half the time and 0.6 mm 90%
+of the time, and slips on 2% of trials. Each has 30 trials with two tiles, at the example's heights:
+
+    awk -v n=30 -v k=2 -v s=1 'BEGIN {
+      print "volunteer,material,height_mm,tiles,correct"; split("0.1 0.2 0.3 0.5 0.8", mm)
+      for (v = 1; v <= 1000; v++) for (t = 0; t < n; t++) {
+        h = mm[t % 5 + 1]; odds = 9 * (h / 0.6) ^ 1.5; s = s * 16807 % 2147483647
+        print "v" v ",resin," h "," k "," (s / 2147483647 < (0.98 * odds + 1 / k) / (odds + 1))
+      }
+    }' | tmp/main - --heights 0.3,0.4,0.5,0.6,0.8 --share 50
+
+**The right answer** is 0.6 mm for everyone. README.md says that with a few dozen trials, such a
+threshold "tends to come out low, by up to a quarter". So the median, which is what "The goal takes"
+gives at this share, should be at least 0.45 mm. An owner could well set a margin by that figure.
+
+**What it did.** It recommended 0.4 mm, which "meets the goal in 99% of resamples", and which truly
+serves nobody. Further down, it does say that the range (0.35 to 0.382 mm) misses the estimate.
+
+| Tiles (`k`) | Trials (`n`) | "The goal takes" | Low by |
+|-|-|-|-|
+| 2 | 30 | 0.384 mm | 36% |
+| 4 | 30 | 0.415 mm | 31% |
+| 4 | 3,000 | 0.58 mm | 3% |
+
+It doesn't take so large a panel. Of 100 panels of 20, with two tiles, 57 were given 0.4 mm or less. At
+the default share, 13 were given 0.5 mm. With a shallower curve (1.25 for 1.5), 40 trials on a staircase
+and two tiles, the median was low by half, and the ranges held the truth 65% of the time.
+
+### For the owner to decide
+
+These aren't counted as bugs, but each could mislead. Ann is the only volunteer, with four tiles and
+`--heights 0.2,0.3,0.4,0.5,0.6,0.8`.
+
+6. **Should one miss be able to lower the recommendation?** Ann gets 20 of 20 at 0.8 mm, and the answer
+   is 0.8 mm. Add one trial at 0.1 mm, which she misses, and it's 0.5 mm, and she "feels 0.264 mm half
+   the time". She never got a line below 0.8 mm right. The safer line does stay at 0.8 mm.
+7. **Should a tile that's bad enough to cost someone their threshold get a warning?** Ann gets 10 of 10
+   at each of 0.2, 0.4 and 0.6 mm. With 5 of 10 at 0.8 mm, the answer is 0.2 mm, with a warning. With 4
+   of 10 it's none, with no warning, and she "never reached reliable detection". In the example, if
+   everyone gets 1 of 6 at 0.8 mm in resin, resin serves nobody and swell paper wins. Nothing points to
+   that tile.
+8. **Should someone who levels off below the reliability be served so often?** Simulated volunteers
+   felt every line just 70% of the time, and never slipped. With 5 trials at each of six heights, 37%
+   were served at `--reliability 90` with four tiles, and 52% with two. With 20 at each, it was 9% and
+   34%. README.md gives only the rate for those who feel nothing, about 1%.
+9. **Should materials be compared when they were tried at different heights?** In resin, Ann gets 6, 17,
+   19, 19 and 20 of 20 at 0.1, 0.2, 0.3, 0.5 and 0.8 mm. She tries zinc only at 0.5 and 0.8 mm, and gets
+   20 of 20 at each. Zinc "takes a taller line than resin in 100% of resamples", though she did at least
+   as well in it wherever she tried both. Only her own line says "the lowest that they tried".
+10. **Should a right answer in place of a miss be able to lose a volunteer?** Ann gets 1, 3, 3, 4 and 5
+    of 5 at 0.1, 0.2, 0.3, 0.4 and 0.5 mm, and the answer is 0.5 mm. With 2 of 5 at 0.1 mm, it's none.
+
+### What was tried
+
+- Every possible outcome of four kinds of session, 46,319 in all, each compared with having one more
+  right answer. There was no panic, and 213 of those changes lost the threshold, as in 10.
+- Known curves, from steep to shallow, on even sessions, staircases, narrow spans and just two heights.
+  Curves of middling steepness came out within about a tenth, except with two heights.
+- 1,500 uneven sessions of up to 300 trials at a height, where no volunteer's range missed the estimate.
+  On 300 of them, at every reliability, asking for less never raised a threshold or an end of a range.
+- Sessions with no miss, from 1 to 200 trials at a height. They need as many answers as README.md says.
+- A misplaced decimal point in each of the example's 420 rows. It moved the answer by one height in 3
+  rows when it was ten times too large or too small, and in 21 when it was in micrometers.
+- A full disk, closed input and output, a folder, odd file names, `..` after a link, the two files
+  swapped, and other ways to write the options. One core gave the same report as four.
+- Inch marks, a decimal comma, control characters, rows of odd spaces, and line numbers after a cell of
+  several lines. 500 volunteers with a material each took 3 s.
