@@ -1544,3 +1544,23 @@ test "more wear never lowers the answer, or changes what fingers felt" with scen
     expect 10 < reranked < 70
   })
 }
+
+const six_heights = "0.2,0.3,0.4,0.5,0.6,0.8"
+
+test "a miss on a low line doesn't lower the recommendation" with scenarios {
+  with_tool(() => {
+    study = header + rows_from("Ann", "resin", 0.8) + each("", "Ann,resin,0.1,4,no\n")
+    expect first_line("- --heights {six_heights}", study)
+      == "Recommendation: 0.8 mm in resin. It serves 1 of 1 volunteer."
+  })
+}
+
+// Good answers, whose curve is reliable only above 0.5 mm.
+const late_riser = answers(4, [(0.1, 3, 7), (0.2, 5, 5), (0.3, 5, 5), (0.4, 8, 2), (0.5, 10, 0)])
+
+test "a miss on a tall line doesn't make someone served" with scenarios {
+  with_tool(() => {
+    study = header + rows_for("Ann", "resin", late_riser) + each("", "Ann,resin,0.8,4,no\n")
+    expect first_line("- --heights 0.5,0.6,0.8", study) == no_recommendation
+  })
+}
