@@ -46,13 +46,11 @@ fn finding_for(tried: Series?, reliability: Reliability) -> Finding {
 }
 
 // Only someone who tried the material and gave convincing answers has a threshold, and it's among
-// the heights that they tried.
+// the heights that they got right.
 spec fn is_supported(finding: Finding, tried: Series?, reliability: Reliability) -> Bool {
   :reached(height, _) = finding else return true
   series = tried else return false
-  evidence.is_convincing(series, reliability)
-    and series.any(tally => tally.height <= height)
-    and series.any(tally => tally.height >= height)
+  evidence.is_convincing(series, reliability) and threshold.is_among_right_answers(height, series)
 }
 
 // The outcome is about every volunteer, and its height is the right one for their thresholds,

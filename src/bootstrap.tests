@@ -62,3 +62,24 @@ test "the range holds the true threshold in at least 80% of sessions" {
 
   expect held >= 160
 }
+
+test "a resample's threshold is among the right answers that it drew" {
+  var rng = random.new(4), reached = 0
+  for index in 0..500 {
+    // With a trial or two at each end, a resample often draws no right answer there.
+    series = answers(4, [
+      (0.1, rng.between(0, 1), 1),
+      (0.4, rng.between(5, 20), rng.between(0, 6)),
+      (0.5, rng.between(5, 20), 0),
+      (0.8, rng.between(0, 1), 1),
+    ])
+    found = resampled_threshold(series, rng.between(50, 95), 1, index) else continue
+    var same_draws = random.stream(1, index)
+    got_right = resample(series, edit same_draws).filter(tally => tally.right > 0)
+    expect got_right.any(tally => tally.height <= found)
+    expect got_right.any(tally => tally.height >= found)
+    reached += 1
+  }
+
+  expect reached > 300
+}

@@ -3,7 +3,7 @@ import ./curve { Prior, Search }
 import ./evidence { Reliability }
 import ./height { Height, Millimeters }
 import ./panel { Threshold }
-import ./trials { Series }
+import ./trials { Series, Tally }
 
 // Why a volunteer has no threshold.
 pub type Shortfall =
@@ -25,6 +25,12 @@ pub fn Finding.threshold(self) -> Threshold {
     :reached(height, _) => height
     :not_reached(_) => none
   }
+}
+
+// They got a line right that's no taller than this, and one that's no lower.
+pub spec fn is_among_right_answers(height: Height, tallies: [Tally]) -> Bool {
+  tallies.any(tally => tally.right > 0 and tally.height <= height)
+    and tallies.any(tally => tally.right > 0 and tally.height >= height)
 }
 
 // Whether `threshold` is the one for a curve that gets to the reliability at `fitted_mm`. It's none
@@ -60,9 +66,7 @@ pub fn find(
   prior: Prior = Prior {},
   search: Search = :thorough,
 ) -> Finding {
-  claim if result is :reached(height, _) {
-    series.any(tally => tally.height <= height) and series.any(tally => tally.height >= height)
-  }
+  claim if result is :reached(height, _) { is_among_right_answers(height, series) }
 
   claim if result is :reached(_, shape) {
     series[0].height <= shape.half_felt <= series[series.size - 1].height
