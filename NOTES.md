@@ -11,8 +11,8 @@ None.
 3. A volunteer who never reached reliable detection counts in the share, as not served.
 4. Luck isn't taken for touch: the guessing rate is one in the number of tiles, and is never fitted.
    Answers that fall short of the reliable rate, or that could be luck, give no threshold.
-5. Nobody is said to feel a line lower than any that they tried, or to have reached reliable
-   detection only at a height above all that they tried.
+5. Nobody's threshold is below, or above, every line that they got right in that material. A resample
+   goes by the answers that it drew. Nobody is said to feel a line lower than any that they tried.
 6. Every trial counts once. A row that can't be understood stops the run, and is never skipped.
 7. The same trials and options give the same report, in whatever order either file's rows come.
 8. The resamples are judged by the same options as the estimate.
@@ -54,7 +54,10 @@ None.
 - A high `--reliability` takes many trials. At 99, even 20 right out of 20 may give no threshold.
   The report then says that the answers were good, and the curve is reliable only above them.
 - A fitted threshold is rounded up to 0.001 mm before it's compared with any height, but never past
-  the tallest line that was tried. The height that's felt half the time is rounded in the same way.
+  the tallest line that they got right. The height that's felt half the time is rounded in the same
+  way, but never past the threshold. It may be below every line that they got right.
+- A threshold at the lowest line that they got right is called "the lowest that they got right" if
+  they tried a lower one, and otherwise "the lowest that they tried".
 - Heights in the file are rounded to six places, and must then be above 0, so a trial with no line is
   refused. The workshop's heights are never rounded: one with more than six places is refused.
 - Names and column headings ignore case and the spaces around them. The report uses the spelling

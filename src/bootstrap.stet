@@ -16,7 +16,7 @@ pub data Plan { resamples: Resamples, seed: Int }
 
 // Draws as many trials as there were, with replacement. They're drawn from the whole series, since
 // a staircase may try each height just once, and drawing within heights would then change nothing.
-// A height that isn't drawn keeps an empty tally, so that the span of heights stays the same.
+// A height that isn't drawn keeps an empty tally, so that the fit sees the same span of heights.
 fn resample(series: Series, edit rng: random.Rng) -> Series {
   claim trials.trial_count(result) == trials.trial_count(series)
   claim result.size == series.size and every i, tally in result {

@@ -395,7 +395,8 @@ test "someone who is unserved without a miss is told apart from someone who miss
       run_command("- --heights 1 --reliability 99 --resamples 20", input: study).stdout.lines()
     expect lines.has("Bob: not served, never reached reliable detection.")
     expect lines.has(
-      "Ann: not served, good answers, but their curve is reliable only above their tallest line."
+      "Ann: not served, good answers, but their curve is reliable only above the tallest line that "
+        + "they got right."
     )
   })
 }
@@ -866,7 +867,7 @@ test "with no recommendation, each material is ranked at its own tallest height"
           The goal takes 0.317 mm. Range 0.233 mm to 0.449 mm.
           Takes a taller line than swell paper in 9% of resamples, and a lower one in 89%.
         vinyl: none. The tallest height, 0.2 mm, serves 0 of 2 volunteers.
-          The goal takes 0.473 mm. Range 0.381 mm to not reached.
+          The goal takes 0.473 mm. Range 0.382 mm to not reached.
           Takes a taller line than swell paper in 65% of resamples, and a lower one in 34%.
         brass: none. The workshop doesn't make it.
           The goal takes 0.1 mm. Range 0.1 mm to 0.1 mm.
@@ -1017,7 +1018,7 @@ test "the lowest safe line is offered, though a better material has a taller one
           The goal takes 0.467 mm. Range 0.344 mm to 0.702 mm.
         vinyl: 0.55 mm, which serves 2 of 2 volunteers.
           That meets the goal in 61% of resamples. No available height in this material gets to 95%.
-          The goal takes 0.473 mm. Range 0.381 mm to not reached.
+          The goal takes 0.473 mm. Range 0.382 mm to not reached.
           Takes a taller line than swell paper in 65% of resamples, and a lower one in 34%.
         resin: 0.75 mm, which serves 2 of 2 volunteers.
           That meets the goal in 99% of resamples.
@@ -1065,7 +1066,7 @@ test "a safe line in another material is offered with --heights too" with scenar
         Materials, best first
         resin: 0.3 mm, which serves 1 of 1 volunteer.
           That meets the goal in 42% of resamples. No available height in this material gets to 95%.
-          The goal takes 0.293 mm. Range 0.174 mm to not reached.
+          The goal takes 0.293 mm. Range 0.175 mm to not reached.
         swell paper: 0.6 mm, which serves 1 of 1 volunteer.
           That meets the goal in 99% of resamples.
           The goal takes 0.345 mm. Range 0.24 mm to 0.465 mm.
@@ -1073,7 +1074,7 @@ test "a safe line in another material is offered with --heights too" with scenar
 
         Lowest reliable height for each volunteer in resin
         Ann: 0.293 mm. Feels 0.16 mm half the time, and slips on 3% of trials.
-          Range 0.174 mm to not reached. 23 of 32 right, from 0.1 mm to 0.8 mm.
+          Range 0.175 mm to not reached. 23 of 32 right, from 0.1 mm to 0.8 mm.
 
         Lowest reliable height for each volunteer in swell paper
         Ann: 0.345 mm. Feels 0.221 mm half the time, and slips on 2% of trials.
@@ -1552,6 +1553,16 @@ test "a miss on a low line doesn't lower the recommendation" with scenarios {
     study = header + rows_from("Ann", "resin", 0.8) + each("", "Ann,resin,0.1,4,no\n")
     expect first_line("- --heights {six_heights}", study)
       == "Recommendation: 0.8 mm in resin. It serves 1 of 1 volunteer."
+  })
+}
+
+test "the lowest line got right is called that only if a lower one was tried" with scenarios {
+  with_tool(() => {
+    (missed_mm, words) = each(("0.1", "got right"), ("0.8", "tried"))
+    study = header + rows_from("Ann", "resin", 0.8) + "Ann,resin,{missed_mm},2,no\n"
+    expect run_command("- --heights 1 --resamples 20", input: study).stdout
+      .lines()
+      .has("Ann: 0.8 mm, the lowest that they {words}.")
   })
 }
 

@@ -161,7 +161,7 @@ table explain(shortfall: Shortfall) -> Str {
   :not_tried       => "didn't try it"
   :too_many_misses => "never reached reliable detection"
   :could_be_luck   => "too few right answers to rule out luck"
-  :above_tried     => "good answers, but their curve is reliable only above their tallest line"
+  :above_right     => "good answers, but their curve is reliable only above the tallest line that they got right"
 }
 
 fn describe_trials(series: Series) -> Text {
@@ -175,11 +175,18 @@ fn describe_trials(series: Series) -> Text {
   "{series.sum(tally => tally.right)} of {trials.trial_count(series)} right, {span}."
 }
 
+fn is_lowest_right(height: Height, series: Series) -> Bool {
+  trials.span_got_right(series) is some((lowest, _)) and height == lowest
+}
+
 fn describe_finding(finding: Finding, tried: Series?) -> Text {
   match finding {
     :not_reached(shortfall) => "not served, {explain(shortfall)}."
     :reached(height, _) if tried is some(series) and height == series[0].height => {
       "{with_unit(height)}, the lowest that they tried."
+    }
+    :reached(height, _) if tried is some(series) and is_lowest_right(height, series) => {
+      "{with_unit(height)}, the lowest that they got right."
     }
     :reached(height, shape) => {
       half = if tried is some(series) and shape.half_felt == series[0].height {

@@ -10,9 +10,9 @@ pub type Shortfall =
   | not_tried
   | too_many_misses  // Their answers never got to the reliable rate.
   | could_be_luck    // Their answers got there, but in too few trials to rule out guessing.
-  | above_tried      // Their answers were convincing, but their curve gets there too late.
+  | above_right      // Their answers were convincing, but their curve gets there too late.
 
-// What else a volunteer's curve says. Like a threshold, its height is among those that they tried.
+// What else a volunteer's curve says. Its height is from their lowest line up to their threshold.
 pub data Shape { half_felt: Height, slip: F64 }
 
 pub type Finding = reached(Height, Shape) | not_reached(Shortfall)
@@ -34,8 +34,8 @@ pub spec fn is_among_right_answers(height: Height, tallies: [Tally]) -> Bool {
 }
 
 // Whether `threshold` is the one for a curve that gets to the reliability at `fitted_mm`. It's none
-// only if that's above the tallest line. Otherwise it's the lowest line or the fitted height,
-// whichever is taller, or under a micrometer more.
+// only if that's above `tallest`. Otherwise it's `lowest` or the fitted height, whichever is
+// taller, or under a micrometer more.
 spec fn follows_curve(
   threshold: Threshold,
   fitted_mm: F64,
@@ -48,9 +48,9 @@ spec fn follows_curve(
     and (height == lowest or height.units - fitted.units < 1000)
 }
 
-// Rounds a fitted height up to a micrometer, and keeps it among the heights that were tried, since
-// the trials say nothing about others. Returns none if it's above them all.
-fn within_tried(fitted_mm: F64, lowest: Height, tallest: Height) -> Threshold {
+// Rounds a fitted height up to a micrometer, and keeps it between two lines. Returns none if it's
+// above them both.
+fn kept_between(fitted_mm: F64, lowest: Height, tallest: Height) -> Threshold {
   claim if result is some(height) { min(lowest, tallest) <= height <= tallest }
   claim if lowest <= tallest { follows_curve(result, fitted_mm, lowest, tallest) }
 
@@ -68,8 +68,14 @@ pub fn find(
 ) -> Finding {
   claim if result is :reached(height, _) { is_among_right_answers(height, series) }
 
-  claim if result is :reached(_, shape) {
-    series[0].height <= shape.half_felt <= series[series.size - 1].height
+  // The height that's felt half the time may be below every line that they got right.
+  claim if result is :reached(height, shape) {
+    follows_curve(
+      shape.half_felt,
+      curve.fit(series, prior, search).height_felt(0.5),
+      series[0].height,
+      height,
+    )
   }
 
   claim (result is :not_reached(:too_many_misses))
@@ -82,12 +88,13 @@ pub fn find(
 
   // Convincing answers always give a threshold, unless their curve gets there too late.
   claim if evidence.is_convincing(series, reliability) {
-    follows_curve(
-      result.threshold(),
-      curve.fit(series, prior, search).height_felt(F64(reliability) / 100.0),
-      series[0].height,
-      series[series.size - 1].height,
-    )
+    trials.span_got_right(series) is some((low, high))
+      and follows_curve(
+        result.threshold(),
+        curve.fit(series, prior, search).height_felt(F64(reliability) / 100.0),
+        low,
+        high,
+      )
   }
 
   claim result is not :not_reached(:not_tried)
@@ -98,11 +105,12 @@ pub fn find(
     :convincing => {}
   }
 
-  (lowest, tallest) = (series[0].height, series[series.size - 1].height)
+  (lowest, tallest) =
+    trials.span_got_right(series) else panic("convincing answers include a right one")
   fitted = curve.fit(series, prior, search)
-  height = within_tried(fitted.height_felt(F64(reliability) / 100.0), lowest, tallest)
-    else return :not_reached(:above_tried)
-  half_felt = within_tried(fitted.height_felt(0.5), lowest, tallest)
+  height = kept_between(fitted.height_felt(F64(reliability) / 100.0), lowest, tallest)
+    else return :not_reached(:above_right)
+  half_felt = kept_between(fitted.height_felt(0.5), series[0].height, height)
     else panic("a line that's felt reliably is felt at least half the time")
   :reached(height, Shape { half_felt, slip: fitted.slip })
 }

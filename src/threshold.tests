@@ -16,7 +16,7 @@ test "someone who never misses is credited with the lowest line that they tried,
 test "a curve that would get there only above the tallest line isn't extended" {
   expect find(answers(3, [(0.2, 35, 65), (0.4, 55, 45), (0.6, 80, 20)]), 90)
     is :not_reached(:too_many_misses)
-  expect find(answers(2, [(0.4, 10, 10), (0.5, 12, 0)]), 90) is :not_reached(:above_tried)
+  expect find(answers(2, [(0.4, 10, 10), (0.5, 12, 0)]), 90) is :not_reached(:above_right)
 }
 
 test "answers that level off below the reliable rate don't pass as slips" {
@@ -40,9 +40,29 @@ test "misses with one number of tiles count against hits with another at the sam
 }
 
 test "rounding up never passes the tallest line" {
-  expect within_tried(0.0622, 0.01, 0.0625) == 0.0625
-  expect within_tried(each(0.0626, 1e300, F64.infinity()), 0.01, 0.0625) is none
-  expect within_tried(0.0, 0.01, 0.0625) == 0.01
+  expect kept_between(0.0622, 0.01, 0.0625) == 0.0625
+  expect kept_between(each(0.0626, 1e300, F64.infinity()), 0.01, 0.0625) is none
+  expect kept_between(0.0, 0.01, 0.0625) == 0.01
+}
+
+test "a line counts as got right with any number of tiles" {
+  misses = Tally { height: 0.1, tiles: 2, wrong: 3 }
+  tall = Tally { height: 0.8, tiles: 4, right: 20 }
+  hit = Tally { height: 0.1, tiles: 4, right: 1 }
+  expect find(series_of([misses, tall]), 90).threshold() == 0.8
+  expect panel.is_lower(find(series_of([misses, hit, tall]), 90).threshold(), 0.8)
+}
+
+test "the height that's felt half the time may be below every right answer" {
+  expect find(answers(4, [(0.1, 0, 1), (0.8, 20, 0)]), 90) is :reached(height, shape)
+    and height == 0.8
+    and shape.half_felt == 0.264
+}
+
+test "rounding up doesn't take the height that's felt half the time past the threshold" {
+  expect find(answers(4, [(0.0005, 60, 0), (0.8, 0, 1)]), 90) is :reached(height, shape)
+    and height == 0.0005
+    and shape.half_felt == 0.0005
 }
 
 test "someone who only guesses is credited in under 1% of sessions" {
@@ -100,7 +120,7 @@ test "someone who never misses in plenty of trials is always served" {
 test "twenty right answers rule out luck, but can't show that a line is felt 99% of the time" {
   series = answers(2, [(1, 20, 0)])
   expect evidence.weigh(series, 99) == :convincing
-  expect find(series, 99) is :not_reached(:above_tried)
+  expect find(series, 99) is :not_reached(:above_right)
 }
 
 test "asking for less reliability never takes a taller line, or loses a threshold" {

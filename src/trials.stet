@@ -27,6 +27,22 @@ pub fn Study.material_names(self) -> Map<Text, Text> {
 
 pub fn trial_count(tallies: [Tally]) -> Int { tallies.sum(tally => tally.right + tally.wrong) }
 
+// The lowest and tallest lines that were got right at least once, or none if no answer was right.
+pub fn span_got_right(series: Series) -> (Height, Height)? {
+  claim if result is some((low, high)) {
+    series.any(tally => tally.right > 0 and tally.height == low)
+      and series.any(tally => tally.right > 0 and tally.height == high)
+  }
+
+  claim every tally in series {
+    if tally.right > 0 { result is some((low, high)) and low <= tally.height <= high }
+  }
+
+  lowest = try series.first_where(tally => tally.right > 0)
+  tallest = try series.last_where(tally => tally.right > 0)
+  (lowest.height, tallest.height)
+}
+
 const columns: List<Column> = [:volunteer, :material, :tried_height, :tiles, :correct]
 
 data Trial { volunteer: Text, material: Text, height: Height, tiles: Tiles, is_right: Bool }
