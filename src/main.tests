@@ -1575,3 +1575,17 @@ test "a miss on a tall line doesn't make someone served" with scenarios {
     expect first_line("- --heights 0.5,0.6,0.8", study) == no_recommendation
   })
 }
+
+const example: Str = embed "../examples/trials.csv"
+
+test "a capital letter in a name doesn't change the safer line" with scenarios {
+  with_tool(() => {
+    study = each(
+      example.replace("Dana", "dana"),
+      example.replace("Amara,resin", "Amara,Resin"),
+      "{example}",
+    )
+    expect run_command("- --heights {six_heights} --share 70", input: study).stdout.lines()[1]
+      == "That meets the goal in 63% of resamples. To get to 95%, use 0.8 mm."
+  })
+}
