@@ -1,5 +1,6 @@
 // These tests run the real main on a simulated machine.
 import random
+import unicode
 import server/scenarios { CommandResult, run_command, write_file }
 import ./height { Height }
 import ./simulated { Person, answers, header, rows_for, rows_from, rows_guessing }
@@ -1587,5 +1588,42 @@ test "a capital letter in a name doesn't change the safer line" with scenarios {
     )
     expect run_command("- --heights {six_heights} --share 70", input: study).stdout.lines()[1]
       == "That meets the goal in 63% of resamples. To get to 95%, use 0.8 mm."
+  })
+}
+
+// Writes the letters of about half of the rows in any case.
+fn recased(file: Str, edit rng: random.Rng) -> Text {
+  var written = ""
+  for row in file.lines() {
+    capitals = [0.0, 0.0, 0.5, 1.0][rng.below(4)]
+    for letter in row.chars {
+      written.add(if rng.chance(capitals) { unicode.upper("{letter}") } else { "{letter}" })
+    }
+
+    written.add("\n")
+  }
+
+  written
+}
+
+test "reports differ only in spelling, whatever the case of the names" with scenarios {
+  with_tool(() => {
+    var rng = random.new(1)
+    for seed in 0..20 {
+      var study: Text = header, list: Text = list_header
+      for material in ["paper", "résine", "weißblech"] {
+        list.add("{material},0.4\n{material},{from_tenths(rng.between(5, 9))}\n")
+        for name in ["ann", "bo", "émile", "νίκος"] {
+          person = Person { half_mm: 0.1 + 0.15 * rng.float() }
+          study.add(rows_for(name, material, person.session(4, 3, edit rng)))
+        }
+      }
+
+      options = "--share 75 --resamples 20 --seed {seed}"
+      plain = run_with_list(list, study, options).stdout
+      mixed = run_with_list(recased(list, edit rng), recased(study, edit rng), options).stdout
+      expect mixed != plain
+      expect unicode.fold_full(mixed) == unicode.fold_full(plain)
+    }
   })
 }
