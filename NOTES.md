@@ -24,6 +24,7 @@ None.
 12. The workshop's list never changes who counts in the share, or any threshold, range or resample.
 13. Allowing for more wear never gives a lower recommendation, or one where there was none.
 14. Wear never changes a threshold, a range or who is warned of.
+15. The case of a name changes no figure in the report.
 
 ## Other rules
 - "Reliably" is 90% of the time by default, apart from guesses and slips.
@@ -62,6 +63,8 @@ None.
   refused. The workshop's heights are never rounded: one with more than six places is refused.
 - Names and column headings ignore case and the spaces around them. The report uses the spelling
   that sorts first, which for a tried material is among those in the trials.
+- Every spelling of a name gets the draws of its lower-case one. Where it has several, they share one
+  set of draws: "weiß", "weiss" and "WEISS" all get those of "weiss".
 - `correct` is yes or no, y or n, true or false, or 1 or 0. Empty rows are ignored, even above the
   headings. Any other row needs as many cells as there are headings.
 - Cells may be separated by commas, semicolons, tabs or bars, whichever the headings use. The

@@ -41,7 +41,7 @@ test "the whole report" with scenarios {
         Materials, best first
         resin: 0.4 mm, which serves 2 of 3 volunteers.
           That meets the goal in 99% of resamples.
-          The goal takes 0.205 mm. Range 0.2 mm to 0.293 mm.
+          The goal takes 0.205 mm. Range 0.2 mm to 0.302 mm.
         paper: none. The tallest height, 0.6 mm, serves 1 of 3 volunteers.
           Too few reached reliable detection for any height to do. Not reached in nearly all resamples.
           Counted as not served because they didn't try it: 1.
@@ -51,7 +51,7 @@ test "the whole report" with scenarios {
         Ann: 0.2 mm, the lowest that they tried.
           Range 0.2 mm to 0.2 mm. 20 of 20 right, at 0.2 mm.
         Bob: 0.205 mm. Feels 0.119 mm half the time, and slips on 1% of trials.
-          Range 0.137 mm to 0.293 mm. 30 of 40 right, from 0.1 mm to 0.4 mm.
+          Range 0.137 mm to 0.302 mm. 30 of 40 right, from 0.1 mm to 0.4 mm.
         Cy: not served, never reached reliable detection.
           Not reached in nearly all resamples. 10 of 20 right, at 1 mm.
 
@@ -93,7 +93,7 @@ test "a report on three materials, with every option changed" with scenarios {
         That meets the goal in 100% of resamples.
         The goal takes 0.2 mm. Range 0.2 mm to 0.2 mm.
       wood: 0.6 mm, which serves 1 of 3 volunteers.
-        That meets the goal in 70% of resamples. No available height in this material gets to 95%.
+        That meets the goal in 64% of resamples. No available height in this material gets to 95%.
         The goal takes 0.6 mm. Range 0.6 mm to not reached.
         Counted as not served because they didn't try it: 2.
         Takes a taller line than resin in 100% of resamples, and a lower one in 0%.
@@ -182,8 +182,8 @@ fn bob_in_resin(options: Str) -> List<Text> {
 
 test "the reliability moves a range along with its estimate" with scenarios {
   with_tool(() => {
-    expect bob_in_resin("--reliability 50") == ["Bob: 0.119 mm", "Range 0.1 mm to 0.16 mm"]
-    expect bob_in_resin("--reliability 90") == ["Bob: 0.205 mm", "Range 0.137 mm to 0.293 mm"]
+    expect bob_in_resin("--reliability 50") == ["Bob: 0.119 mm", "Range 0.1 mm to 0.163 mm"]
+    expect bob_in_resin("--reliability 90") == ["Bob: 0.205 mm", "Range 0.137 mm to 0.302 mm"]
   })
 }
 
@@ -406,6 +406,34 @@ test "a range that misses a lone volunteer's estimate isn't blamed on others" wi
   with_tool(() => {
     ann = answers(4, [(0.1, 1, 4), (0.2, 5, 0), (0.4, 4, 1), (0.8, 4, 1)])
     study = header + rows_for("Ann", "resin", ann)
+    arguments = "- --heights 0.4,0.8 --resamples 20 --seed 69996"
+    expect run_command(arguments, input: study) == CommandResult {
+      stdout: """
+        Recommendation: none. No height that the workshop can make serves enough volunteers.
+
+        The goal is to serve 80% of the volunteers, which takes 1 of 1.
+        Served means feeling the line 90% of the time, apart from guesses and slips.
+        The workshop can make 0.4 mm, 0.8 mm.
+        A range is the middle 90% of 20 resamples of the trials, with seed 69996.
+
+        Materials, best first
+        resin: none. The tallest height, 0.8 mm, serves 0 of 1 volunteer.
+          Too few reached reliable detection for any height to do. Range 0.16 mm to 0.715 mm.
+          The range misses the estimate, so treat both with caution.
+
+        Lowest reliable height for each volunteer in resin
+        Ann: not served, never reached reliable detection.
+          Range 0.16 mm to 0.715 mm. 14 of 20 right, from 0.1 mm to 0.8 mm.
+
+        """,
+    }
+  })
+}
+
+test "a range with no upper end doesn't miss an estimate that wasn't reached" with scenarios {
+  with_tool(() => {
+    ann = answers(4, [(0.1, 1, 4), (0.2, 5, 0), (0.4, 4, 1), (0.8, 4, 1)])
+    study = header + rows_for("Ann", "resin", ann)
     arguments = "- --heights 0.4,0.8 --resamples 20 --seed 36"
     expect run_command(arguments, input: study) == CommandResult {
       stdout: """
@@ -418,12 +446,11 @@ test "a range that misses a lone volunteer's estimate isn't blamed on others" wi
 
         Materials, best first
         resin: none. The tallest height, 0.8 mm, serves 0 of 1 volunteer.
-          Too few reached reliable detection for any height to do. Range 0.154 mm to 0.465 mm.
-          The range misses the estimate, so treat both with caution.
+          Too few reached reliable detection for any height to do. Range 0.173 mm to not reached.
 
         Lowest reliable height for each volunteer in resin
         Ann: not served, never reached reliable detection.
-          Range 0.154 mm to 0.465 mm. 14 of 20 right, from 0.1 mm to 0.8 mm.
+          Range 0.173 mm to not reached. 14 of 20 right, from 0.1 mm to 0.8 mm.
 
         """,
     }
@@ -475,7 +502,7 @@ test "a failed line that counts as serving someone is warned of" with scenarios 
     expect run_command(arguments, input: study) == CommandResult {
       stdout: """
         Recommendation: 0.8 mm in resin. It serves 1 of 1 volunteer.
-        That meets the goal in 86% of resamples. No available height in this material gets to 95%.
+        That meets the goal in 85% of resamples. No available height in this material gets to 95%.
         Warning: Ann missed 6 of 8 trials at 0.8 mm in resin, a height that counts as serving them.
 
         The goal is to serve 80% of the volunteers, which takes 1 of 1.
@@ -485,7 +512,7 @@ test "a failed line that counts as serving someone is warned of" with scenarios 
 
         Materials, best first
         resin: 0.8 mm, which serves 1 of 1 volunteer.
-          That meets the goal in 86% of resamples. No available height in this material gets to 95%.
+          That meets the goal in 85% of resamples. No available height in this material gets to 95%.
           The goal takes 0.1 mm. Range 0.1 mm to not reached.
 
         Lowest reliable height for each volunteer in resin
@@ -522,7 +549,7 @@ test "3 misses in 6 get a warning, and 2 in 4 or 3 in 7 don't" with scenarios {
 
         Lowest reliable height for each volunteer in resin
         Ann: 0.2 mm, the lowest that they tried.
-          Range 0.2 mm to 0.578 mm. 43 of 46 right, from 0.2 mm to 0.8 mm.
+          Range 0.2 mm to not reached. 43 of 46 right, from 0.2 mm to 0.8 mm.
         Bo: 0.2 mm, the lowest that they tried.
           Range 0.2 mm to 0.2 mm. 42 of 44 right, from 0.2 mm to 0.8 mm.
         Cy: 0.2 mm, the lowest that they tried.
@@ -542,7 +569,7 @@ test "a warning counts all numbers of tiles, even at a height that can't be made
     expect run_command(arguments, input: study) == CommandResult {
       stdout: """
         Recommendation: 0.3 mm in resin. It serves 1 of 1 volunteer.
-        That meets the goal in 93% of resamples. No available height in this material gets to 95%.
+        That meets the goal in 94% of resamples. No available height in this material gets to 95%.
         Warning: Ann missed 3 of 5 trials at 0.6 mm in resin, a height that counts as serving them.
 
         The goal is to serve 80% of the volunteers, which takes 1 of 1.
@@ -552,7 +579,7 @@ test "a warning counts all numbers of tiles, even at a height that can't be made
 
         Materials, best first
         resin: 0.3 mm, which serves 1 of 1 volunteer.
-          That meets the goal in 93% of resamples. No available height in this material gets to 95%.
+          That meets the goal in 94% of resamples. No available height in this material gets to 95%.
           The goal takes 0.2 mm. Range 0.2 mm to not reached.
 
         Lowest reliable height for each volunteer in resin
@@ -573,7 +600,7 @@ test "misses below a threshold, or with no threshold, get no warning" with scena
     expect run_command(arguments, input: study) == CommandResult {
       stdout: """
         Recommendation: 0.4 mm in resin. It serves 1 of 2 volunteers.
-        That meets the goal in 65% of resamples. To get to 95%, use 0.8 mm.
+        That meets the goal in 74% of resamples. To get to 95%, use 0.8 mm.
 
         The goal is to serve 50% of the volunteers, which takes 1 of 2.
         Served means feeling the line 90% of the time, apart from guesses and slips.
@@ -582,12 +609,12 @@ test "misses below a threshold, or with no threshold, get no warning" with scena
 
         Materials, best first
         resin: 0.4 mm, which serves 1 of 2 volunteers.
-          That meets the goal in 65% of resamples. To get to 95%, use 0.8 mm.
-          The goal takes 0.365 mm. Range 0.266 mm to 0.548 mm.
+          That meets the goal in 74% of resamples. To get to 95%, use 0.8 mm.
+          The goal takes 0.365 mm. Range 0.284 mm to 0.47 mm.
 
         Lowest reliable height for each volunteer in resin
         Ann: 0.365 mm. Feels 0.244 mm half the time, and slips on 2% of trials.
-          Range 0.266 mm to 0.548 mm. 21 of 32 right, from 0.1 mm to 0.8 mm.
+          Range 0.284 mm to 0.47 mm. 21 of 32 right, from 0.1 mm to 0.8 mm.
         Bo: not served, never reached reliable detection.
           Not reached in nearly all resamples. 3 of 16 right, from 0.4 mm to 0.8 mm.
 
@@ -818,18 +845,18 @@ test "an unlisted material keeps its warnings and volunteers, and gets a note" w
         Materials, best first
         resin: 0.5 mm, which serves 2 of 3 volunteers.
           That meets the goal in 98% of resamples.
-          The goal takes 0.317 mm. Range 0.233 mm to 0.449 mm.
+          The goal takes 0.317 mm. Range 0.239 mm to 0.446 mm.
           Counted as not served because they didn't try it: 1.
         zinc: none. The workshop doesn't make it.
           The goal takes 0.189 mm. Range 0.155 mm to not reached.
           Counted as not served because they didn't try it: 1.
-          Takes a taller line than resin in 14% of resamples, and a lower one in 85%.
+          Takes a taller line than resin in 17% of resamples, and a lower one in 82%.
 
         Lowest reliable height for each volunteer in resin
         Ann: 0.239 mm. Feels 0.153 mm half the time, and slips on 1% of trials.
-          Range 0.169 mm to 0.346 mm. 25 of 32 right, from 0.1 mm to 0.8 mm.
+          Range 0.173 mm to 0.345 mm. 25 of 32 right, from 0.1 mm to 0.8 mm.
         Ben: 0.317 mm. Feels 0.197 mm half the time, and slips on 2% of trials.
-          Range 0.216 mm to 0.444 mm. 23 of 32 right, from 0.1 mm to 0.8 mm.
+          Range 0.228 mm to 0.44 mm. 23 of 32 right, from 0.1 mm to 0.8 mm.
         Cy: not served, didn't try it.
 
         Lowest reliable height for each volunteer in zinc
@@ -837,7 +864,7 @@ test "an unlisted material keeps its warnings and volunteers, and gets a note" w
           Range 0.1 mm to not reached. 62 of 68 right, from 0.1 mm to 0.8 mm.
         Ben: not served, didn't try it.
         Cy: 0.189 mm. Feels 0.133 mm half the time, and slips on 2% of trials.
-          Range 0.152 mm to 0.251 mm. 18 of 24 right, from 0.1 mm to 0.4 mm.
+          Range 0.153 mm to 0.251 mm. 18 of 24 right, from 0.1 mm to 0.4 mm.
 
         """,
     }
@@ -863,34 +890,34 @@ test "with no recommendation, each material is ranked at its own tallest height"
 
         Materials, best first
         swell paper: none. The tallest height, 0.4 mm, serves 1 of 2 volunteers.
-          The goal takes 0.467 mm. Range 0.344 mm to 0.702 mm.
+          The goal takes 0.467 mm. Range 0.335 mm to 0.705 mm.
         resin: none. The tallest height, 0.1 mm, serves 0 of 2 volunteers.
-          The goal takes 0.317 mm. Range 0.233 mm to 0.449 mm.
-          Takes a taller line than swell paper in 9% of resamples, and a lower one in 89%.
+          The goal takes 0.317 mm. Range 0.239 mm to 0.446 mm.
+          Takes a taller line than swell paper in 9% of resamples, and a lower one in 90%.
         vinyl: none. The tallest height, 0.2 mm, serves 0 of 2 volunteers.
-          The goal takes 0.473 mm. Range 0.382 mm to not reached.
-          Takes a taller line than swell paper in 65% of resamples, and a lower one in 34%.
+          The goal takes 0.473 mm. Range 0.378 mm to 0.791 mm.
+          Takes a taller line than swell paper in 64% of resamples, and a lower one in 34%.
         brass: none. The workshop doesn't make it.
           The goal takes 0.1 mm. Range 0.1 mm to 0.1 mm.
           Takes a taller line than swell paper in 4% of resamples, and a lower one in 95%.
 
         Lowest reliable height for each volunteer in swell paper
         Ann: 0.345 mm. Feels 0.221 mm half the time, and slips on 2% of trials.
-          Range 0.24 mm to 0.465 mm. 22 of 32 right, from 0.1 mm to 0.8 mm.
+          Range 0.245 mm to 0.469 mm. 22 of 32 right, from 0.1 mm to 0.8 mm.
         Ben: 0.467 mm. Feels 0.278 mm half the time, and slips on 2% of trials.
-          Range 0.305 mm to 0.701 mm. 20 of 32 right, from 0.1 mm to 0.8 mm.
+          Range 0.3 mm to 0.701 mm. 20 of 32 right, from 0.1 mm to 0.8 mm.
 
         Lowest reliable height for each volunteer in resin
         Ann: 0.239 mm. Feels 0.153 mm half the time, and slips on 1% of trials.
-          Range 0.169 mm to 0.346 mm. 25 of 32 right, from 0.1 mm to 0.8 mm.
+          Range 0.173 mm to 0.345 mm. 25 of 32 right, from 0.1 mm to 0.8 mm.
         Ben: 0.317 mm. Feels 0.197 mm half the time, and slips on 2% of trials.
-          Range 0.216 mm to 0.444 mm. 23 of 32 right, from 0.1 mm to 0.8 mm.
+          Range 0.228 mm to 0.44 mm. 23 of 32 right, from 0.1 mm to 0.8 mm.
 
         Lowest reliable height for each volunteer in vinyl
         Ann: 0.467 mm. Feels 0.278 mm half the time, and slips on 2% of trials.
-          Range 0.289 mm to 0.699 mm. 20 of 32 right, from 0.1 mm to 0.8 mm.
+          Range 0.303 mm to 0.694 mm. 20 of 32 right, from 0.1 mm to 0.8 mm.
         Ben: 0.473 mm. Feels 0.303 mm half the time, and slips on 2% of trials.
-          Range 0.336 mm to 0.691 mm. 19 of 32 right, from 0.1 mm to 0.8 mm.
+          Range 0.333 mm to 0.712 mm. 19 of 32 right, from 0.1 mm to 0.8 mm.
 
         Lowest reliable height for each volunteer in brass
         Ann: 0.1 mm, the lowest that they tried.
@@ -920,13 +947,13 @@ test "a misspelled material gets both notes, and nothing is recommended" with sc
 
         Materials, best first
         swell paper: none. The workshop doesn't make it.
-          The goal takes 0.467 mm. Range 0.344 mm to 0.702 mm.
+          The goal takes 0.467 mm. Range 0.335 mm to 0.705 mm.
 
         Lowest reliable height for each volunteer in swell paper
         Ann: 0.345 mm. Feels 0.221 mm half the time, and slips on 2% of trials.
-          Range 0.24 mm to 0.465 mm. 22 of 32 right, from 0.1 mm to 0.8 mm.
+          Range 0.245 mm to 0.469 mm. 22 of 32 right, from 0.1 mm to 0.8 mm.
         Ben: 0.467 mm. Feels 0.278 mm half the time, and slips on 2% of trials.
-          Range 0.305 mm to 0.701 mm. 20 of 32 right, from 0.1 mm to 0.8 mm.
+          Range 0.3 mm to 0.701 mm. 20 of 32 right, from 0.1 mm to 0.8 mm.
 
         """,
     }
@@ -964,7 +991,7 @@ test "a safe line in another material is offered, from an untidy list" with scen
     expect run_with_list(list, header + resin_rows + paper_rows) == CommandResult {
       stdout: """
         Recommendation: 0.5 mm in swell paper. It serves 2 of 2 volunteers.
-        That meets the goal in 65% of resamples. No available height in this material gets to 95%, but 1 mm in resin does.
+        That meets the goal in 64% of resamples. No available height in this material gets to 95%, but 1 mm in resin does.
 
         The goal is to serve 80% of the volunteers, which takes 2 of 2.
         Served means feeling the line 90% of the time, apart from guesses and slips.
@@ -974,24 +1001,24 @@ test "a safe line in another material is offered, from an untidy list" with scen
 
         Materials, best first
         swell paper: 0.5 mm, which serves 2 of 2 volunteers.
-          That meets the goal in 65% of resamples. No available height in this material gets to 95%.
-          The goal takes 0.467 mm. Range 0.344 mm to 0.702 mm.
+          That meets the goal in 64% of resamples. No available height in this material gets to 95%.
+          The goal takes 0.467 mm. Range 0.335 mm to 0.705 mm.
         resin: 1 mm, which serves 2 of 2 volunteers.
-          That meets the goal in 99% of resamples.
-          The goal takes 0.317 mm. Range 0.233 mm to 0.449 mm.
-          Takes a taller line than swell paper in 9% of resamples, and a lower one in 89%.
+          That meets the goal in 100% of resamples.
+          The goal takes 0.317 mm. Range 0.239 mm to 0.446 mm.
+          Takes a taller line than swell paper in 9% of resamples, and a lower one in 90%.
 
         Lowest reliable height for each volunteer in swell paper
         Ann: 0.345 mm. Feels 0.221 mm half the time, and slips on 2% of trials.
-          Range 0.24 mm to 0.465 mm. 22 of 32 right, from 0.1 mm to 0.8 mm.
+          Range 0.245 mm to 0.469 mm. 22 of 32 right, from 0.1 mm to 0.8 mm.
         Ben: 0.467 mm. Feels 0.278 mm half the time, and slips on 2% of trials.
-          Range 0.305 mm to 0.701 mm. 20 of 32 right, from 0.1 mm to 0.8 mm.
+          Range 0.3 mm to 0.701 mm. 20 of 32 right, from 0.1 mm to 0.8 mm.
 
         Lowest reliable height for each volunteer in resin
         Ann: 0.239 mm. Feels 0.153 mm half the time, and slips on 1% of trials.
-          Range 0.169 mm to 0.346 mm. 25 of 32 right, from 0.1 mm to 0.8 mm.
+          Range 0.173 mm to 0.345 mm. 25 of 32 right, from 0.1 mm to 0.8 mm.
         Ben: 0.317 mm. Feels 0.197 mm half the time, and slips on 2% of trials.
-          Range 0.216 mm to 0.444 mm. 23 of 32 right, from 0.1 mm to 0.8 mm.
+          Range 0.228 mm to 0.44 mm. 23 of 32 right, from 0.1 mm to 0.8 mm.
 
         """,
     }
@@ -1004,7 +1031,7 @@ test "the lowest safe line is offered, though a better material has a taller one
     expect run_with_list(list, header + resin_rows + paper_rows + vinyl_rows) == CommandResult {
       stdout: """
         Recommendation: 0.5 mm in swell paper. It serves 2 of 2 volunteers.
-        That meets the goal in 65% of resamples. No available height in this material gets to 95%, but 0.75 mm in resin does.
+        That meets the goal in 64% of resamples. No available height in this material gets to 95%, but 0.75 mm in resin does.
 
         The goal is to serve 80% of the volunteers, which takes 2 of 2.
         Served means feeling the line 90% of the time, apart from guesses and slips.
@@ -1015,34 +1042,34 @@ test "the lowest safe line is offered, though a better material has a taller one
 
         Materials, best first
         swell paper: 0.5 mm, which serves 2 of 2 volunteers.
-          That meets the goal in 65% of resamples. No available height in this material gets to 95%.
-          The goal takes 0.467 mm. Range 0.344 mm to 0.702 mm.
+          That meets the goal in 64% of resamples. No available height in this material gets to 95%.
+          The goal takes 0.467 mm. Range 0.335 mm to 0.705 mm.
         vinyl: 0.55 mm, which serves 2 of 2 volunteers.
-          That meets the goal in 61% of resamples. No available height in this material gets to 95%.
-          The goal takes 0.473 mm. Range 0.382 mm to not reached.
-          Takes a taller line than swell paper in 65% of resamples, and a lower one in 34%.
+          That meets the goal in 60% of resamples. To get to 95%, use 1 mm.
+          The goal takes 0.473 mm. Range 0.378 mm to 0.791 mm.
+          Takes a taller line than swell paper in 64% of resamples, and a lower one in 34%.
         resin: 0.75 mm, which serves 2 of 2 volunteers.
-          That meets the goal in 99% of resamples.
-          The goal takes 0.317 mm. Range 0.233 mm to 0.449 mm.
-          Takes a taller line than swell paper in 9% of resamples, and a lower one in 89%.
+          That meets the goal in 100% of resamples.
+          The goal takes 0.317 mm. Range 0.239 mm to 0.446 mm.
+          Takes a taller line than swell paper in 9% of resamples, and a lower one in 90%.
 
         Lowest reliable height for each volunteer in swell paper
         Ann: 0.345 mm. Feels 0.221 mm half the time, and slips on 2% of trials.
-          Range 0.24 mm to 0.465 mm. 22 of 32 right, from 0.1 mm to 0.8 mm.
+          Range 0.245 mm to 0.469 mm. 22 of 32 right, from 0.1 mm to 0.8 mm.
         Ben: 0.467 mm. Feels 0.278 mm half the time, and slips on 2% of trials.
-          Range 0.305 mm to 0.701 mm. 20 of 32 right, from 0.1 mm to 0.8 mm.
+          Range 0.3 mm to 0.701 mm. 20 of 32 right, from 0.1 mm to 0.8 mm.
 
         Lowest reliable height for each volunteer in vinyl
         Ann: 0.467 mm. Feels 0.278 mm half the time, and slips on 2% of trials.
-          Range 0.289 mm to 0.699 mm. 20 of 32 right, from 0.1 mm to 0.8 mm.
+          Range 0.303 mm to 0.694 mm. 20 of 32 right, from 0.1 mm to 0.8 mm.
         Ben: 0.473 mm. Feels 0.303 mm half the time, and slips on 2% of trials.
-          Range 0.336 mm to 0.691 mm. 19 of 32 right, from 0.1 mm to 0.8 mm.
+          Range 0.333 mm to 0.712 mm. 19 of 32 right, from 0.1 mm to 0.8 mm.
 
         Lowest reliable height for each volunteer in resin
         Ann: 0.239 mm. Feels 0.153 mm half the time, and slips on 1% of trials.
-          Range 0.169 mm to 0.346 mm. 25 of 32 right, from 0.1 mm to 0.8 mm.
+          Range 0.173 mm to 0.345 mm. 25 of 32 right, from 0.1 mm to 0.8 mm.
         Ben: 0.317 mm. Feels 0.197 mm half the time, and slips on 2% of trials.
-          Range 0.216 mm to 0.444 mm. 23 of 32 right, from 0.1 mm to 0.8 mm.
+          Range 0.228 mm to 0.44 mm. 23 of 32 right, from 0.1 mm to 0.8 mm.
 
         """,
     }
@@ -1057,7 +1084,7 @@ test "a safe line in another material is offered with --heights too" with scenar
     expect run_command("- --heights 0.3,0.6", input: study) == CommandResult {
       stdout: """
         Recommendation: 0.3 mm in resin. It serves 1 of 1 volunteer.
-        That meets the goal in 42% of resamples. No available height in this material gets to 95%, but 0.6 mm in swell paper does.
+        That meets the goal in 43% of resamples. No available height in this material gets to 95%, but 0.6 mm in swell paper does.
 
         The goal is to serve 80% of the volunteers, which takes 1 of 1.
         Served means feeling the line 90% of the time, apart from guesses and slips.
@@ -1066,20 +1093,20 @@ test "a safe line in another material is offered with --heights too" with scenar
 
         Materials, best first
         resin: 0.3 mm, which serves 1 of 1 volunteer.
-          That meets the goal in 42% of resamples. No available height in this material gets to 95%.
-          The goal takes 0.293 mm. Range 0.175 mm to not reached.
+          That meets the goal in 43% of resamples. No available height in this material gets to 95%.
+          The goal takes 0.293 mm. Range 0.18 mm to not reached.
         swell paper: 0.6 mm, which serves 1 of 1 volunteer.
           That meets the goal in 99% of resamples.
-          The goal takes 0.345 mm. Range 0.24 mm to 0.465 mm.
-          Takes a taller line than resin in 46% of resamples, and a lower one in 53%.
+          The goal takes 0.345 mm. Range 0.245 mm to 0.469 mm.
+          Takes a taller line than resin in 47% of resamples, and a lower one in 52%.
 
         Lowest reliable height for each volunteer in resin
         Ann: 0.293 mm. Feels 0.16 mm half the time, and slips on 3% of trials.
-          Range 0.175 mm to not reached. 23 of 32 right, from 0.1 mm to 0.8 mm.
+          Range 0.18 mm to not reached. 23 of 32 right, from 0.1 mm to 0.8 mm.
 
         Lowest reliable height for each volunteer in swell paper
         Ann: 0.345 mm. Feels 0.221 mm half the time, and slips on 2% of trials.
-          Range 0.24 mm to 0.465 mm. 22 of 32 right, from 0.1 mm to 0.8 mm.
+          Range 0.245 mm to 0.469 mm. 22 of 32 right, from 0.1 mm to 0.8 mm.
 
         """,
     }
@@ -1092,9 +1119,9 @@ test "a line that's safe only in the resamples isn't offered" with scenarios {
     study = header
       + rows_for("Ann", "resin", answers(4, [(0.1, 1, 4), (0.2, 5, 0), (0.4, 4, 1), (0.8, 4, 1)]))
       + out_of_eight("Ann", "wood", [2, 7, 7, 7])
-    arguments = "- --heights 0.4,0.8 --resamples 20 --seed 36"
+    arguments = "- --heights 0.4,0.8 --resamples 20 --seed 69996"
     printed = run_command(arguments, input: study).stdout
-    expect printed.contains("for any height to do. Range 0.154 mm to 0.465 mm.")
+    expect printed.contains("for any height to do. Range 0.16 mm to 0.715 mm.")
     expect printed.lines()[1].ends_with("No available height in this material gets to 95%.")
   })
 }
@@ -1249,7 +1276,7 @@ test "wear raises the recommendation and the safer height" with scenarios {
     expect run_command("- --heights {tenths} --wear 0.1", input: study) == CommandResult {
       stdout: """
         Recommendation: 0.5 mm in resin. It serves 2 of 2 volunteers.
-        That meets the goal in 87% of resamples. To get to 95%, use 0.6 mm.
+        That meets the goal in 89% of resamples. To get to 95%, use 0.6 mm.
 
         The goal is to serve 80% of the volunteers, which takes 2 of 2.
         Served means feeling the line 90% of the time, apart from guesses and slips.
@@ -1259,14 +1286,14 @@ test "wear raises the recommendation and the safer height" with scenarios {
 
         Materials, best first
         resin: 0.5 mm, which serves 2 of 2 volunteers.
-          That meets the goal in 87% of resamples. To get to 95%, use 0.6 mm.
-          The goal takes 0.317 mm. Range 0.233 mm to 0.449 mm.
+          That meets the goal in 89% of resamples. To get to 95%, use 0.6 mm.
+          The goal takes 0.317 mm. Range 0.239 mm to 0.446 mm.
 
         Lowest reliable height for each volunteer in resin
         Ann: 0.239 mm. Feels 0.153 mm half the time, and slips on 1% of trials.
-          Range 0.169 mm to 0.346 mm. 25 of 32 right, from 0.1 mm to 0.8 mm.
+          Range 0.173 mm to 0.345 mm. 25 of 32 right, from 0.1 mm to 0.8 mm.
         Ben: 0.317 mm. Feels 0.197 mm half the time, and slips on 2% of trials.
-          Range 0.216 mm to 0.444 mm. 23 of 32 right, from 0.1 mm to 0.8 mm.
+          Range 0.228 mm to 0.44 mm. 23 of 32 right, from 0.1 mm to 0.8 mm.
 
         """,
     }
@@ -1279,7 +1306,7 @@ test "a wear of 0 is the default, and isn't mentioned" with scenarios {
     expect run_command(arguments, input: header + resin_rows) == CommandResult {
       stdout: """
         Recommendation: 0.4 mm in resin. It serves 2 of 2 volunteers.
-        That meets the goal in 87% of resamples. To get to 95%, use 0.5 mm.
+        That meets the goal in 89% of resamples. To get to 95%, use 0.5 mm.
 
         The goal is to serve 80% of the volunteers, which takes 2 of 2.
         Served means feeling the line 90% of the time, apart from guesses and slips.
@@ -1288,14 +1315,14 @@ test "a wear of 0 is the default, and isn't mentioned" with scenarios {
 
         Materials, best first
         resin: 0.4 mm, which serves 2 of 2 volunteers.
-          That meets the goal in 87% of resamples. To get to 95%, use 0.5 mm.
-          The goal takes 0.317 mm. Range 0.233 mm to 0.449 mm.
+          That meets the goal in 89% of resamples. To get to 95%, use 0.5 mm.
+          The goal takes 0.317 mm. Range 0.239 mm to 0.446 mm.
 
         Lowest reliable height for each volunteer in resin
         Ann: 0.239 mm. Feels 0.153 mm half the time, and slips on 1% of trials.
-          Range 0.169 mm to 0.346 mm. 25 of 32 right, from 0.1 mm to 0.8 mm.
+          Range 0.173 mm to 0.345 mm. 25 of 32 right, from 0.1 mm to 0.8 mm.
         Ben: 0.317 mm. Feels 0.197 mm half the time, and slips on 2% of trials.
-          Range 0.216 mm to 0.444 mm. 23 of 32 right, from 0.1 mm to 0.8 mm.
+          Range 0.228 mm to 0.44 mm. 23 of 32 right, from 0.1 mm to 0.8 mm.
 
         """,
     }
@@ -1310,7 +1337,7 @@ test "wear is the same in every material of a workshop's list" with scenarios {
     expect run_with_list(list, header + resin_rows + paper_rows, "--wear 0.20") == CommandResult {
       stdout: """
         Recommendation: 0.6 mm in resin. It serves 2 of 2 volunteers.
-        That meets the goal in 87% of resamples. To get to 95%, use 0.7 mm.
+        That meets the goal in 89% of resamples. To get to 95%, use 0.7 mm.
 
         The goal is to serve 80% of the volunteers, which takes 2 of 2.
         Served means feeling the line 90% of the time, apart from guesses and slips.
@@ -1321,24 +1348,24 @@ test "wear is the same in every material of a workshop's list" with scenarios {
 
         Materials, best first
         resin: 0.6 mm, which serves 2 of 2 volunteers.
-          That meets the goal in 87% of resamples. To get to 95%, use 0.7 mm.
-          The goal takes 0.317 mm. Range 0.233 mm to 0.449 mm.
+          That meets the goal in 89% of resamples. To get to 95%, use 0.7 mm.
+          The goal takes 0.317 mm. Range 0.239 mm to 0.446 mm.
         swell paper: 0.8 mm, which serves 2 of 2 volunteers.
           That meets the goal in 86% of resamples. To get to 95%, use 1 mm.
-          The goal takes 0.467 mm. Range 0.344 mm to 0.702 mm.
-          Takes a taller line than resin in 89% of resamples, and a lower one in 9%.
+          The goal takes 0.467 mm. Range 0.335 mm to 0.705 mm.
+          Takes a taller line than resin in 90% of resamples, and a lower one in 9%.
 
         Lowest reliable height for each volunteer in resin
         Ann: 0.239 mm. Feels 0.153 mm half the time, and slips on 1% of trials.
-          Range 0.169 mm to 0.346 mm. 25 of 32 right, from 0.1 mm to 0.8 mm.
+          Range 0.173 mm to 0.345 mm. 25 of 32 right, from 0.1 mm to 0.8 mm.
         Ben: 0.317 mm. Feels 0.197 mm half the time, and slips on 2% of trials.
-          Range 0.216 mm to 0.444 mm. 23 of 32 right, from 0.1 mm to 0.8 mm.
+          Range 0.228 mm to 0.44 mm. 23 of 32 right, from 0.1 mm to 0.8 mm.
 
         Lowest reliable height for each volunteer in swell paper
         Ann: 0.345 mm. Feels 0.221 mm half the time, and slips on 2% of trials.
-          Range 0.24 mm to 0.465 mm. 22 of 32 right, from 0.1 mm to 0.8 mm.
+          Range 0.245 mm to 0.469 mm. 22 of 32 right, from 0.1 mm to 0.8 mm.
         Ben: 0.467 mm. Feels 0.278 mm half the time, and slips on 2% of trials.
-          Range 0.305 mm to 0.701 mm. 20 of 32 right, from 0.1 mm to 0.8 mm.
+          Range 0.3 mm to 0.701 mm. 20 of 32 right, from 0.1 mm to 0.8 mm.
 
         """,
     }
@@ -1392,9 +1419,9 @@ test "with no recommendation, the tallest line is counted once worn" with scenar
 
         Lowest reliable height for each volunteer in resin
         Ann: 0.239 mm. Feels 0.153 mm half the time, and slips on 1% of trials.
-          Range 0.169 mm to 0.346 mm. 25 of 32 right, from 0.1 mm to 0.8 mm.
+          Range 0.173 mm to 0.345 mm. 25 of 32 right, from 0.1 mm to 0.8 mm.
         Ben: 0.317 mm. Feels 0.197 mm half the time, and slips on 2% of trials.
-          Range 0.216 mm to 0.444 mm. 23 of 32 right, from 0.1 mm to 0.8 mm.
+          Range 0.228 mm to 0.44 mm. 23 of 32 right, from 0.1 mm to 0.8 mm.
         Cy: not served, never reached reliable detection.
           Not reached in nearly all resamples. 8 of 32 right, from 0.1 mm to 0.8 mm.
 
@@ -1410,7 +1437,7 @@ test "a warning is of the fresh tile, whatever the wear" with scenarios {
     expect run_command("- --heights {tenths} --wear 0.1", input: study) == CommandResult {
       stdout: """
         Recommendation: 0.3 mm in resin. It serves 1 of 1 volunteer.
-        That meets the goal in 82% of resamples. To get to 95%, use 0.4 mm.
+        That meets the goal in 83% of resamples. To get to 95%, use 0.4 mm.
         Warning: Ann missed 3 of 6 trials at 0.25 mm in resin, a height that counts as serving them.
 
         The goal is to serve 80% of the volunteers, which takes 1 of 1.
@@ -1421,12 +1448,12 @@ test "a warning is of the fresh tile, whatever the wear" with scenarios {
 
         Materials, best first
         resin: 0.3 mm, which serves 1 of 1 volunteer.
-          That meets the goal in 82% of resamples. To get to 95%, use 0.4 mm.
-          The goal takes 0.2 mm. Range 0.2 mm to 0.251 mm.
+          That meets the goal in 83% of resamples. To get to 95%, use 0.4 mm.
+          The goal takes 0.2 mm. Range 0.2 mm to 0.243 mm.
 
         Lowest reliable height for each volunteer in resin
         Ann: 0.2 mm, the lowest that they tried.
-          Range 0.2 mm to 0.251 mm. 59 of 62 right, from 0.2 mm to 0.4 mm.
+          Range 0.2 mm to 0.243 mm. 59 of 62 right, from 0.2 mm to 0.4 mm.
 
         """,
     }

@@ -1,4 +1,5 @@
 // Repeats a material's judgment on each resample of its volunteers' trials.
+import unicode
 import ./analysis { Goal }
 import ./bootstrap { Plan, Range }
 import ./height { Height, Wear }
@@ -12,6 +13,10 @@ pub data Uncertainty {
   ranges: List<Range>,      // for each volunteer's threshold
   needed: List<Threshold>,  // the height that the share needs, in each resample
 }
+
+// One lower-case spelling for all that count as this name. The key alone isn't quite that, since it
+// writes every Greek sigma as σ. Lowering a capital one gives the ς that ends a word.
+fn in_lower_case(name: Str) -> Text { unicode.lower(unicode.name_key(name).replace("σ", "Σ")) }
 
 // This is told nothing of the workshop, so that what it makes can't change a resample.
 pub fn measure(volunteers: [Text], material: Material, goal: Goal, plan: Plan) -> Uncertainty {
@@ -28,7 +33,8 @@ pub fn measure(volunteers: [Text], material: Material, goal: Goal, plan: Plan) -
 
   by_volunteer = List.filled_by(volunteers.size, i => {
     series = material.series[i] else return List<Threshold>.filled(plan.resamples, none)
-    bootstrap.thresholds(series, "{material.name}\n{volunteers[i]}", goal.reliability, plan)
+    label = "{in_lower_case(material.name)}\n{in_lower_case(volunteers[i])}"
+    bootstrap.thresholds(series, label, goal.reliability, plan)
   })
 
   Uncertainty {

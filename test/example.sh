@@ -9,7 +9,7 @@ run "$trials" > report
 head -n 2 report > answer
 diff - answer <<'END'
 Recommendation: 0.4 mm in resin. It serves 5 of 7 volunteers.
-That meets the goal in 65% of resamples. To get to 95%, use 0.8 mm.
+That meets the goal in 63% of resamples. To get to 95%, use 0.8 mm.
 END
 
 # The same rows in another order give the same report.
@@ -26,7 +26,7 @@ END
 sed -n '1,2p;6p' report > answer
 diff - answer <<'END'
 Recommendation: 0.5 mm in resin. It serves 5 of 7 volunteers.
-That meets the goal in 65% of resamples. To get to 95%, use 0.8 mm.
+That meets the goal in 63% of resamples. To get to 95%, use 0.8 mm.
 The lines on offer allow for 0.1 mm of wear.
 END
 
