@@ -1654,3 +1654,196 @@ test "reports differ only in spelling, whatever the case of the names" with scen
     }
   })
 }
+
+test "the report on someone who missed their only low line" with scenarios {
+  with_tool(() => {
+    study = header + rows_from("Ann", "resin", 0.8) + "Ann,resin,0.1,4,no\n"
+    expect run_command("- --heights {six_heights}", input: study) == CommandResult {
+      stdout: """
+        Recommendation: 0.8 mm in resin. It serves 1 of 1 volunteer.
+        That meets the goal in 100% of resamples.
+
+        The goal is to serve 80% of the volunteers, which takes 1 of 1.
+        Served means feeling the line 90% of the time, apart from guesses and slips.
+        The workshop can make 0.2 mm, 0.3 mm, 0.4 mm, 0.5 mm, 0.6 mm, 0.8 mm.
+        A range is the middle 90% of 1000 resamples of the trials, with seed 1.
+
+        Materials, best first
+        resin: 0.8 mm, which serves 1 of 1 volunteer.
+          That meets the goal in 100% of resamples.
+          The goal takes 0.8 mm. Range 0.8 mm to 0.8 mm.
+
+        Lowest reliable height for each volunteer in resin
+        Ann: 0.8 mm, the lowest that they got right.
+          Range 0.8 mm to 0.8 mm. 20 of 21 right, from 0.1 mm to 0.8 mm.
+
+        """,
+    }
+  })
+}
+
+test "the report on someone who missed their only tall line" with scenarios {
+  with_tool(() => {
+    study = header + rows_for("Ann", "resin", late_riser) + "Ann,resin,0.8,4,no\n"
+    expect run_command("- --heights 0.5,0.6,0.8", input: study) == CommandResult {
+      stdout: """
+        Recommendation: none. No height that the workshop can make serves enough volunteers.
+
+        The goal is to serve 80% of the volunteers, which takes 1 of 1.
+        Served means feeling the line 90% of the time, apart from guesses and slips.
+        The workshop can make 0.5 mm, 0.6 mm, 0.8 mm.
+        A range is the middle 90% of 1000 resamples of the trials, with seed 1.
+
+        Materials, best first
+        resin: none. The tallest height, 0.8 mm, serves 0 of 1 volunteer.
+          Too few reached reliable detection for any height to do. Range 0.396 mm to not reached.
+
+        Lowest reliable height for each volunteer in resin
+        Ann: not served, good answers, but their curve is reliable only above the tallest line that they got right.
+          Range 0.396 mm to not reached. 31 of 51 right, from 0.1 mm to 0.8 mm.
+
+        """,
+    }
+  })
+}
+
+test "one right answer on a line is enough to widen a threshold's span" with scenarios {
+  with_tool(() => {
+    study = header
+      + rows_for("Ann", "resin", late_riser)
+      + rows_for("Bo", "resin", late_riser)
+      + "Bo,resin,0.8,4,yes\nBo,resin,0.8,2,no\n"
+      + rows_for("Cy", "resin", answers(4, [(0.1, 1, 3), (0.8, 20, 0)]))
+      + rows_for("Di", "resin", answers(4, [(0.1, 0, 8), (0.2, 5, 3), (0.4, 8, 0), (0.8, 0, 1)]))
+      + rows_from("Ed", "resin", 0.8)
+    expect run_command("- --heights {six_heights}", input: study) == CommandResult {
+      stdout: """
+        Recommendation: 0.8 mm in resin. It serves 4 of 5 volunteers.
+        That meets the goal in 58% of resamples. No available height in this material gets to 95%.
+
+        The goal is to serve 80% of the volunteers, which takes 4 of 5.
+        Served means feeling the line 90% of the time, apart from guesses and slips.
+        The workshop can make 0.2 mm, 0.3 mm, 0.4 mm, 0.5 mm, 0.6 mm, 0.8 mm.
+        A range is the middle 90% of 1000 resamples of the trials, with seed 1.
+
+        Materials, best first
+        resin: 0.8 mm, which serves 4 of 5 volunteers.
+          That meets the goal in 58% of resamples. No available height in this material gets to 95%.
+          The goal takes 0.8 mm. Range 0.502 mm to not reached.
+
+        Lowest reliable height for each volunteer in resin
+        Ann: not served, good answers, but their curve is reliable only above the tallest line that they got right.
+          Range 0.382 mm to not reached. 31 of 50 right, from 0.1 mm to 0.5 mm.
+        Bo: 0.56 mm. Feels 0.288 mm half the time, and slips on 3% of trials.
+          Range 0.389 mm to not reached. 32 of 52 right, from 0.1 mm to 0.8 mm.
+        Cy: 0.433 mm. Feels 0.256 mm half the time, and slips on 1% of trials.
+          Range 0.163 mm to 0.8 mm. 21 of 24 right, from 0.1 mm to 0.8 mm.
+        Di: 0.312 mm. Feels 0.203 mm half the time, and slips on 3% of trials.
+          Range 0.229 mm to not reached. 13 of 25 right, from 0.1 mm to 0.8 mm.
+        Ed: 0.8 mm, the lowest that they tried.
+          Range 0.8 mm to 0.8 mm. 20 of 20 right, at 0.8 mm.
+
+        """,
+    }
+  })
+}
+
+test "names in any case get lower-case draws, and each volunteer their own" with scenarios {
+  with_tool(() => {
+    session = answers(4, [(0.1, 1, 3), (0.2, 3, 1), (0.4, 4, 0), (0.8, 4, 0)])
+    names: List<Text> = ["ANN", "bo", "Cy", "DI", "ed", "Flo"]
+    study = header + names.map(name => rows_for(name, "RESIN", session)).join("")
+    arguments = "- --heights 0.4,0.8 --share 100 --resamples 100 --seed 7"
+    expect run_command(arguments, input: study) == CommandResult {
+      stdout: """
+        Recommendation: 0.4 mm in RESIN. It serves 6 of 6 volunteers.
+        That meets the goal in 32% of resamples. To get to 95%, use 0.8 mm.
+
+        The goal is to serve 100% of the volunteers, which takes 6 of 6.
+        Served means feeling the line 90% of the time, apart from guesses and slips.
+        The workshop can make 0.4 mm, 0.8 mm.
+        A range is the middle 90% of 100 resamples of the trials, with seed 7.
+
+        Materials, best first
+        RESIN: 0.4 mm, which serves 6 of 6 volunteers.
+          That meets the goal in 32% of resamples. To get to 95%, use 0.8 mm.
+          The goal takes 0.3 mm. Range 0.315 mm to 0.752 mm.
+          The range misses the estimate, so treat both with caution.
+
+        Lowest reliable height for each volunteer in RESIN
+        ANN: 0.3 mm. Feels 0.177 mm half the time, and slips on 2% of trials.
+          Range 0.17 mm to 0.513 mm. 12 of 16 right, from 0.1 mm to 0.8 mm.
+        bo: 0.3 mm. Feels 0.177 mm half the time, and slips on 2% of trials.
+          Range 0.192 mm to 0.486 mm. 12 of 16 right, from 0.1 mm to 0.8 mm.
+        Cy: 0.3 mm. Feels 0.177 mm half the time, and slips on 2% of trials.
+          Range 0.19 mm to 0.544 mm. 12 of 16 right, from 0.1 mm to 0.8 mm.
+        DI: 0.3 mm. Feels 0.177 mm half the time, and slips on 2% of trials.
+          Range 0.17 mm to 0.519 mm. 12 of 16 right, from 0.1 mm to 0.8 mm.
+        ed: 0.3 mm. Feels 0.177 mm half the time, and slips on 2% of trials.
+          Range 0.183 mm to 0.539 mm. 12 of 16 right, from 0.1 mm to 0.8 mm.
+        Flo: 0.3 mm. Feels 0.177 mm half the time, and slips on 2% of trials.
+          Range 0.179 mm to 0.487 mm. 12 of 16 right, from 0.1 mm to 0.8 mm.
+
+        """,
+    }
+  })
+}
+
+test "the report on the example, with two of its names in another case" with scenarios {
+  with_tool(() => {
+    study = example.replace("Dana", "dana").replace("correct\nAmara,resin", "correct\nAmara,Resin")
+    expect run_command("- --heights {six_heights} --share 70", input: study) == CommandResult {
+      stdout: """
+        Recommendation: 0.4 mm in Resin. It serves 5 of 7 volunteers.
+        That meets the goal in 63% of resamples. To get to 95%, use 0.8 mm.
+
+        The goal is to serve 70% of the volunteers, which takes 5 of 7.
+        Served means feeling the line 90% of the time, apart from guesses and slips.
+        The workshop can make 0.2 mm, 0.3 mm, 0.4 mm, 0.5 mm, 0.6 mm, 0.8 mm.
+        A range is the middle 90% of 1000 resamples of the trials, with seed 1.
+
+        Materials, best first
+        Resin: 0.4 mm, which serves 5 of 7 volunteers.
+          That meets the goal in 63% of resamples. To get to 95%, use 0.8 mm.
+          The goal takes 0.347 mm. Range 0.22 mm to 0.612 mm.
+        swell paper: 0.6 mm, which serves 6 of 7 volunteers.
+          That meets the goal in 84% of resamples. To get to 95%, use 0.8 mm.
+          The goal takes 0.505 mm. Range 0.363 mm to 0.688 mm.
+          Takes a taller line than Resin in 80% of resamples, and a lower one in 19%.
+
+        Lowest reliable height for each volunteer in Resin
+        Amara: 0.16 mm. Feels their lowest line at least half the time, and slips on 3% of trials.
+          Range 0.1 mm to 0.463 mm. 27 of 30 right, from 0.1 mm to 0.8 mm.
+        Ben: 0.347 mm. Feels 0.179 mm half the time, and slips on 2% of trials.
+          Range 0.195 mm to not reached. 23 of 30 right, from 0.1 mm to 0.8 mm.
+        Chen: 0.177 mm. Feels 0.112 mm half the time, and slips on 1% of trials.
+          Range 0.121 mm to 0.236 mm. 27 of 30 right, from 0.1 mm to 0.8 mm.
+        dana: 0.544 mm. Feels 0.29 mm half the time, and slips on 2% of trials.
+          Range 0.293 mm to not reached. 18 of 30 right, from 0.1 mm to 0.8 mm.
+        Eli: not served, never reached reliable detection.
+          Not reached in nearly all resamples. 8 of 30 right, from 0.1 mm to 0.8 mm.
+        Farah: 0.191 mm. Feels 0.127 mm half the time, and slips on 1% of trials.
+          Range 0.134 mm to 0.251 mm. 26 of 30 right, from 0.1 mm to 0.8 mm.
+        Gus: 0.18 mm. Feels 0.112 mm half the time, and slips on 3% of trials.
+          Range 0.119 mm to 0.526 mm. 26 of 30 right, from 0.1 mm to 0.8 mm.
+
+        Lowest reliable height for each volunteer in swell paper
+        Amara: 0.393 mm. Feels 0.246 mm half the time, and slips on 2% of trials.
+          Range 0.277 mm to 0.574 mm. 22 of 30 right, from 0.1 mm to 0.8 mm.
+        Ben: 0.387 mm. Feels 0.249 mm half the time, and slips on 2% of trials.
+          Range 0.281 mm to 0.572 mm. 21 of 30 right, from 0.1 mm to 0.8 mm.
+        Chen: 0.566 mm. Feels 0.306 mm half the time, and slips on 2% of trials.
+          Range 0.325 mm to not reached. 19 of 30 right, from 0.1 mm to 0.8 mm.
+        dana: 0.505 mm. Feels 0.31 mm half the time, and slips on 2% of trials.
+          Range 0.301 mm to not reached. 17 of 30 right, from 0.1 mm to 0.8 mm.
+        Eli: not served, never reached reliable detection.
+          Not reached in nearly all resamples. 4 of 30 right, from 0.1 mm to 0.8 mm.
+        Farah: 0.16 mm. Feels their lowest line at least half the time, and slips on 3% of trials.
+          Range 0.1 mm to 0.474 mm. 27 of 30 right, from 0.1 mm to 0.8 mm.
+        Gus: 0.131 mm. Feels their lowest line at least half the time, and slips on 1% of trials.
+          Range 0.1 mm to 0.193 mm. 29 of 30 right, from 0.1 mm to 0.8 mm.
+
+        """,
+    }
+  })
+}
