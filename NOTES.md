@@ -25,6 +25,7 @@ None.
 13. Allowing for more wear never gives a lower recommendation, or one where there was none.
 14. Wear never changes a threshold, a range or who is warned of.
 15. The case of a name changes no figure in the report.
+16. A cell that could hide a row stops the run, in either file.
 
 ## Other rules
 - "Reliably" is 90% of the time by default, apart from guesses and slips.
@@ -67,6 +68,8 @@ None.
   set of draws: "weiß", "weiss" and "WEISS" all get those of "weiss".
 - `correct` is yes or no, y or n, true or false, or 1 or 0. Empty rows are ignored, even above the
   headings. Any other row needs as many cells as there are headings.
+- A cell that could hide a row is refused even in an empty row, and before any other mistake in its
+  row's cells. A carriage return on its own counts as a line break there.
 - Cells may be separated by commas, semicolons, tabs or bars, whichever the headings use. The
   decimal mark is always a point.
 - A file that names one of its required columns twice is refused. Other columns may share a name.

@@ -15,6 +15,7 @@ pub type Problem =
   | not_csv(csv.ParseError)
   | missing_column(Column)
   | bad_cell(line: Int, column: Column, found: Text)
+  | hidden_row(line: Int)
   | no_trials
   | no_lines
 
@@ -25,24 +26,45 @@ pub fn Problem.message(self) -> Text {
     :bad_cell(line, column, found) => {
       "line {line}: {column.heading} must be {column.expected}, but it's \"{found}\""
     }
+    :hidden_row(line) => {
+      "line {line}: a cell runs over several lines and could hide a row, "
+        + "so look for a stray quote mark"
+    }
     :no_trials => "there are no trials"
     :no_lines => "there are no lines that can be made"
   }
 }
 
-// Moves on to the next row that isn't empty. Spreadsheets write an empty one as a line of
-// separators.
-fn next_row(edit rows: csv.Reader) -> Bool {
+// Spreadsheets write an empty row as a line of separators.
+fn is_empty_row(cells: [Text]) -> Bool { cells.all(cell => cell.is_blank()) }
+
+fn headings_of(text: Str, separator: csv.Separator) -> List<Text>? {
+  var rows = csv.reader(text, separator)
   while rows.next() {
-    if not rows.row.all(cell => cell.is_blank()) { return true }
+    if not is_empty_row(rows.row) {
+      return rows.row.map(cell => unicode.trim(cell).lower_ascii())
+    }
+  }
+
+  none
+}
+
+// Two stray quote marks make one cell of all that's between them, which is still valid CSV.
+fn could_hide_row(cell: Str, separator: csv.Separator, width: Size) -> Bool {
+  (cell.has('\n') or cell.has('\r')) and cell.bytes.count(byte => byte == separator) >= width - 1
+}
+
+// Moves on to the next row that isn't empty. `width` is the number of headings.
+fn next_row(edit rows: csv.Reader, separator: csv.Separator, width: Size) -> Bool {
+  while rows.next() {
+    if rows.row.any(cell => could_hide_row(cell, separator, width)) {
+      fail Problem.hidden_row(rows.line)
+    }
+
+    if not is_empty_row(rows.row) { return true }
   }
 
   false
-}
-
-fn read_headings(edit rows: csv.Reader) -> List<Text>? {
-  if not next_row(edit rows) { return none }
-  rows.row.map(cell => unicode.trim(cell).lower_ascii())
 }
 
 // The separator that splits the headings into the most of the columns. No other row has a say in
@@ -50,8 +72,7 @@ fn read_headings(edit rows: csv.Reader) -> List<Text>? {
 fn separator_of(text: Str, columns: [Column]) -> csv.Separator {
   separators: List<csv.Separator> = [',', ';', '\t', '|']
   separators.max_by(separator => {
-    var rows = csv.reader(text, separator)
-    headings = read_headings(edit rows) catch _ { return -1 }
+    headings = headings_of(text, separator) catch _ { return -1 }
     columns.count(column => headings is some(names) and names.has(column.heading))
   }) else panic("there are four")
 }
@@ -82,11 +103,13 @@ pub fn Row.read_cell<T>(self, column: Column, parse: fn(Str) -> T?) -> T {
 
 // Passes on each row below the headings, apart from the empty ones.
 pub fn each_row(text: Str, columns: [Column], handle: fn(Row) fails Problem) {
-  var rows = csv.reader(text, separator_of(text, columns))
+  separator = separator_of(text, columns)
+  var rows = csv.reader(text, separator)
   {
-    headings = read_headings(edit rows) else return
+    headings = headings_of(text, separator) else return
+    _ = next_row(edit rows, separator, headings.size)  // The headings are checked like any row.
     places = places_of(columns, headings, rows.line)
-    while next_row(edit rows) {
+    while next_row(edit rows, separator, headings.size) {
       if rows.row.size != headings.size {
         fail csv.ParseError { line: rows.line, kind: :wrong_cell_count }
       }

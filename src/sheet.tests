@@ -2,9 +2,11 @@ import random
 
 const separators: List<Text> = [",", ";", "\t", "|"]
 
+// Like the readers of both files, this refuses one that has no rows.
 fn materials_in(text: Str) -> List<Text> {
   var found = List<Text>()
   each_row(text, [:material, :made_height], row => found.push(row.read_cell(:material, read_name)))
+  if found.is_empty() { fail Problem.no_lines }
   found
 }
 
