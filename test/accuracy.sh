@@ -21,9 +21,38 @@ simulate() {
   }'
 }
 
-expect_in_readme() {
-  grep -qF -- "$1" "$readme" || { echo "README.md should say: $1" >&2; exit 1; }
+# Counts the ranges on standard input that hold the true threshold.
+count_held() {
+  sed -n 's/.* Range //p' | awk '$1 <= 0.6 && ($4 == "not" || $4 >= 0.6) { n++ } END { print n + 0 }'
 }
 
-simulate 1.5 2 30 | "$PROGRAM" - --heights 1 --share 50 > report
-expect_in_readme "$(awk '/^  The goal takes/ { printf "%.0f%% low", 100 - $4 / 0.6 * 100 }' report)"
+status=0
+expect_in_readme() {
+  grep -qF -- "$1" "$readme" || { echo "README.md should say: $1" >&2; status=1; }
+}
+
+for steepness in 1 1.5 3.5 8; do for trials in 30 150; do for tiles in 2 4; do
+  simulate $steepness $tiles $trials | "$PROGRAM" - --heights 1 --share 50 > report
+  figures=$(awk -v held="$(grep '^  Range' report | count_held)" '
+    /^  The goal takes/ { median = $4 }
+    /: not served/ { unserved++ }
+    END {
+      error = sprintf("%.0f", median / 0.6 * 100) - 100
+      off = error < 0 ? (-error "% low") : error > 0 ? (error "% high") : "0%"
+      printf "%s mm | %s | %d%% | %d%%", median, off, (unserved + 5) / 10, (held + 5) / 10
+    }' report)
+  expect_in_readme "| $steepness | $tiles | $trials | $figures |"
+done; done; done
+
+# A material's range, with the same volunteers in panels of ten.
+for steepness in 1.5 3.5; do
+  simulate $steepness 2 30 > trials.csv
+  for panel in $(seq 0 99); do
+    sed -n "1p; $((panel * 300 + 2)),$((panel * 300 + 301))p" trials.csv |
+      "$PROGRAM" - --heights 1 --share 50
+  done > reports
+  held=$(grep -E '^  (The goal takes|Too few)' reports | count_held)
+  expect_in_readme "in $held panels at steepness $steepness"
+done
+
+exit $status
