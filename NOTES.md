@@ -52,6 +52,13 @@ None.
   the exact height and then by name.
 - A material that's only in the trials, or only in the workshop's list, gets a note.
 - A line that's taller than someone's threshold serves them, even if it's taller than any they tried.
+- Someone whose touch levels off a little below the reliability is served if their answers pass.
+- A right answer in place of a miss can make a curve shallower, and so take away a threshold.
+- Misses at different heights don't add up to a warning. Nor is there one for a tile that's bad enough
+  to cost someone their threshold.
+- Materials are compared even if they were tried at different heights.
+- There's no note for a volunteer with very few trials, as a mistyped name makes, or for a safer line
+  that another seed would change.
 - Answers that only tie with the reliable rate fall short of it.
 - A high `--reliability` takes many trials. At 99, even 20 right out of 20 may give no threshold.
   The report then says that the answers were good, and the curve is reliable only above them.
@@ -63,7 +70,8 @@ None.
 - Heights in the file are rounded to six places, and must then be above 0, so a trial with no line is
   refused. The workshop's heights are never rounded: one with more than six places is refused.
 - Names and column headings ignore case and the spaces around them. The report uses the spelling
-  that sorts first, which for a tried material is among those in the trials.
+  that sorts first, which for a tried material is among those in the trials. Case follows Unicode's
+  default rules and not Turkish ones, so "Işık" and "IŞIK" are two names.
 - Every spelling of a name gets the draws of its lower-case one. Where it has several, they share one
   set of draws: "weiß", "weiss" and "WEISS" all get those of "weiss".
 - `correct` is yes or no, y or n, true or false, or 1 or 0. Empty rows are ignored, even above the
