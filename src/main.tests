@@ -3,15 +3,19 @@ import random
 import unicode
 import server/scenarios { CommandResult, run_command, write_file }
 import ./height { Height }
-import ./simulated { Person, answers, header, rows_for, rows_from, rows_guessing }
+import ./simulated { Person, answers }
+import ./test_files {
+  hidden_row_at, list_header, rows_answering, rows_guessing, rows_never_missing, trials_header,
+}
 
 fn with_tool(scene: fn()) {
-  rising = "Bob,resin,0.1,4,yes\nBob,resin,0.1,4,no\n".repeat(10) + rows_from("Bob", "resin", 0.4)
-  study = header
-    + rows_from("Ann", "resin", 0.2)
+  rising =
+    "Bob,resin,0.1,4,yes\nBob,resin,0.1,4,no\n".repeat(10) + rows_never_missing("Bob", "resin", 0.4)
+  study = trials_header
+    + rows_never_missing("Ann", "resin", 0.2)
     + rising
     + rows_guessing("Cy", "resin")
-    + rows_from("Ann", "paper", 0.5)
+    + rows_never_missing("Ann", "paper", 0.5)
     + "Bob,paper,1,2,yes\n"
   files: [(Str, [u8])] = [("study.csv", study), ("latin.csv", [0xe9])]
   scenarios.run(main, autostart: false, files: files, scene)
@@ -69,11 +73,11 @@ test "the whole report" with scenarios {
 
 test "a report on three materials, with every option changed" with scenarios {
   // Ann's answers on wood are only just good enough, so many resamples leave her unserved.
-  study = header
-    + rows_from("Ann", "resin", 0.2)
+  study = trials_header
+    + rows_never_missing("Ann", "resin", 0.2)
     + "Ann,wood,0.6,3,yes\n".repeat(18)
     + "Ann,wood,0.6,3,no\n".repeat(2)
-    + rows_from("Ann", "paper", 0.8)
+    + rows_never_missing("Ann", "paper", 0.8)
     + rows_guessing("\"B\nob\"", "resin")
     + rows_guessing("Cy", "resin")
 
@@ -210,14 +214,16 @@ test "a percentage is out of as many resamples as were asked for" with scenarios
 
 test "trials can come from standard input, and a name can't break a line" with scenarios {
   with_tool(() => {
-    expect first_line("- --heights 1", header + rows_from("Ann", "\"re\nsin\"", 0.5))
-      == "Recommendation: 1 mm in re\u{fffd}sin. It serves 1 of 1 volunteer."
+    expect first_line(
+      "- --heights 1",
+      trials_header + rows_never_missing("Ann", "\"re\nsin\"", 0.5),
+    ) == "Recommendation: 1 mm in re\u{fffd}sin. It serves 1 of 1 volunteer."
   })
 }
 
 test "bad trials exit with 1, and print no report" with scenarios {
   with_tool(() => {
-    expect run_command("- --heights 1", input: header + "Ann,resin,1,1,y") == CommandResult {
+    expect run_command("- --heights 1", input: trials_header + "Ann,resin,1,1,y") == CommandResult {
       exit_code: 1,
       stderr: "touch-threshold: line 2: tiles must be a whole number, 2 or more, but it's \"1\"\n",
     }
@@ -263,9 +269,9 @@ table threshold_of(session: Session) -> Height? {
   else         => none
 }
 
-fn rows_of(session: Session, volunteer: Str, material: Str) -> Text {
-  if threshold_of(session) is some(lowest) { return rows_from(volunteer, material, lowest) }
-  match session {
+fn Session.rows(self, volunteer: Str, material: Str) -> Text {
+  if threshold_of(self) is some(lowest) { return rows_never_missing(volunteer, material, lowest) }
+  match self {
     :guessed => rows_guessing(volunteer, material)
     :one_right_answer => "{volunteer},{material},0.1,2,yes\n"
     else => ""
@@ -312,7 +318,7 @@ test "the printed answer is the spec's, for any panel and any order of rows" wit
       var rows = List<Text>()
       for number, sessions in materials {
         for i, session in sessions {
-          for row in rows_of(session, "v{i}", "m{number}").lines() { rows.push(row) }
+          for row in session.rows("v{i}", "m{number}").lines() { rows.push(row) }
         }
       }
 
@@ -322,7 +328,7 @@ test "the printed answer is the spec's, for any panel and any order of rows" wit
       share = [1, 20, 21, 33, 34, 50, 51, 75, 80, 100][rng.below(10)]
 
       arguments = "- --heights {available.reversed().join(",")} --share {share} --resamples 20"
-      answer = first_line(arguments, header + rows.join("\n"))
+      answer = first_line(arguments, trials_header + rows.join("\n"))
       expect answer == plain_answer(materials, available, share)
       if answer != no_recommendation { answered += 1 }
     }
@@ -333,7 +339,7 @@ test "the printed answer is the spec's, for any panel and any order of rows" wit
 
 test "ten right answers out of ten serve someone at a low reliability too" with scenarios {
   with_tool(() => {
-    study = header + "Ann,resin,0.5,2,yes\n".repeat(10)
+    study = trials_header + "Ann,resin,0.5,2,yes\n".repeat(10)
     expect first_line("- --heights 0.5 --reliability {each(90, 70, 50)}", study)
       == "Recommendation: 0.5 mm in resin. It serves 1 of 1 volunteer."
   })
@@ -341,7 +347,7 @@ test "ten right answers out of ten serve someone at a low reliability too" with 
 
 test "nobody is said to feel a line half the time that's lower than any they tried" with scenarios {
   with_tool(() => {
-    study = header + "Ann,resin,0.1,2,yes\n".repeat(4) + "Ann,resin,1,2,yes\n".repeat(20)
+    study = trials_header + "Ann,resin,0.1,2,yes\n".repeat(4) + "Ann,resin,1,2,yes\n".repeat(20)
     expect run_command("- --heights 1 --resamples 20", input: study).stdout
       .lines()
       .has(
@@ -351,7 +357,7 @@ test "nobody is said to feel a line half the time that's lower than any they tri
 }
 
 // Every number in the text that's followed by "mm".
-fn heights_in(text: Str) -> List<F64> {
+fn printed_heights(text: Str) -> List<F64> {
   words = text.words().list()
   var heights = List<F64>()
   for i in 1..words.size {
@@ -371,7 +377,7 @@ test "every height that's printed for a volunteer is among those that they tried
         steepness: 1.0 + 5.0 * rng.float(),
       }
 
-      var study: Text = header
+      var study: Text = trials_header
       for mm in tried {
         for _ in 0..12 {
           study.add("Ann,resin,{mm},3,{rng.chance(person.chance_right(mm, 3))}\n")
@@ -381,7 +387,7 @@ test "every height that's printed for a volunteer is among those that they tried
       arguments = "- --heights 1 --resamples 20 --reliability {rng.between(50, 95)}"
       about_ann = run_command(arguments, input: study).stdout.cut_text("\nAnn: ").1
         else panic("Ann is in the report")
-      for mm in heights_in(about_ann) { expect 0.0624 <= mm <= 0.4996 }
+      for mm in printed_heights(about_ann) { expect 0.0624 <= mm <= 0.4996 }
       if not about_ann.starts_with("not served") { served += 1 }
     }
 
@@ -391,7 +397,7 @@ test "every height that's printed for a volunteer is among those that they tried
 
 test "someone who is unserved without a miss is told apart from someone who missed" with scenarios {
   with_tool(() => {
-    study = header + "Ann,resin,1,2,yes\n".repeat(20) + rows_guessing("Bob", "resin")
+    study = trials_header + "Ann,resin,1,2,yes\n".repeat(20) + rows_guessing("Bob", "resin")
     lines =
       run_command("- --heights 1 --reliability 99 --resamples 20", input: study).stdout.lines()
     expect lines.has("Bob: not served, never reached reliable detection.")
@@ -405,7 +411,7 @@ test "someone who is unserved without a miss is told apart from someone who miss
 test "a range that misses a lone volunteer's estimate isn't blamed on others" with scenarios {
   with_tool(() => {
     ann = answers(4, [(0.1, 1, 4), (0.2, 5, 0), (0.4, 4, 1), (0.8, 4, 1)])
-    study = header + rows_for("Ann", "resin", ann)
+    study = trials_header + rows_answering("Ann", "resin", ann)
     arguments = "- --heights 0.4,0.8 --resamples 20 --seed 69996"
     expect run_command(arguments, input: study) == CommandResult {
       stdout: """
@@ -433,7 +439,7 @@ test "a range that misses a lone volunteer's estimate isn't blamed on others" wi
 test "a range with no upper end doesn't miss an estimate that wasn't reached" with scenarios {
   with_tool(() => {
     ann = answers(4, [(0.1, 1, 4), (0.2, 5, 0), (0.4, 4, 1), (0.8, 4, 1)])
-    study = header + rows_for("Ann", "resin", ann)
+    study = trials_header + rows_answering("Ann", "resin", ann)
     arguments = "- --heights 0.4,0.8 --resamples 20 --seed 36"
     expect run_command(arguments, input: study) == CommandResult {
       stdout: """
@@ -461,8 +467,8 @@ test "a range with no upper end doesn't miss an estimate that wasn't reached" wi
 // printed, and is above all others.
 fn range_misses_estimate(line: Str) -> Bool {
   (need, some(range)) = line.cut_text(". ") else panic("{line}")
-  estimate = heights_in(need).first() else F64.infinity()
-  ends = heights_in(range) + [F64.infinity(), F64.infinity()]
+  estimate = printed_heights(need).first() else F64.infinity()
+  ends = printed_heights(range) + [F64.infinity(), F64.infinity()]
   estimate < ends[0] or estimate > ends[1]
 }
 
@@ -471,10 +477,10 @@ test "all that's said of a range follows from its printed figures" with scenario
   with_tool(() => {
     var rng = random.new(1), missed = 0
     for seed in 0..100 {
-      var study: Text = header
+      var study: Text = trials_header
       for i in 0..rng.between(1, 8) {
         person = Person { half_mm: 0.15 + 0.1 * rng.float() }
-        study.add(rows_for("v{i}", "resin", person.session(4, rng.between(2, 5), edit rng)))
+        study.add(rows_answering("v{i}", "resin", person.session(4, rng.between(2, 5), edit rng)))
       }
 
       share = [1, 50, 100][rng.below(3)]
@@ -497,7 +503,7 @@ test "all that's said of a range follows from its printed figures" with scenario
 
 test "a failed line that counts as serving someone is warned of" with scenarios {
   with_tool(() => {
-    study = header + rows_for("Ann", "resin", answers(4, [(0.1, 60, 0), (0.8, 2, 6)]))
+    study = trials_header + rows_answering("Ann", "resin", answers(4, [(0.1, 60, 0), (0.8, 2, 6)]))
     arguments = "- --heights 0.8"
     expect run_command(arguments, input: study) == CommandResult {
       stdout: """
@@ -526,10 +532,10 @@ test "a failed line that counts as serving someone is warned of" with scenarios 
 
 test "3 misses in 6 get a warning, and 2 in 4 or 3 in 7 don't" with scenarios {
   with_tool(() => {
-    study = header
-      + rows_for("Ann", "resin", answers(4, [(0.2, 40, 0), (0.8, 3, 3)]))
-      + rows_for("Bo", "resin", answers(4, [(0.2, 40, 0), (0.8, 2, 2)]))
-      + rows_for("Cy", "resin", answers(4, [(0.2, 40, 0), (0.8, 4, 3)]))
+    study = trials_header
+      + rows_answering("Ann", "resin", answers(4, [(0.2, 40, 0), (0.8, 3, 3)]))
+      + rows_answering("Bo", "resin", answers(4, [(0.2, 40, 0), (0.8, 2, 2)]))
+      + rows_answering("Cy", "resin", answers(4, [(0.2, 40, 0), (0.8, 4, 3)]))
     arguments = "- --heights 0.2,0.8 --resamples 100"
     expect run_command(arguments, input: study) == CommandResult {
       stdout: """
@@ -562,9 +568,9 @@ test "3 misses in 6 get a warning, and 2 in 4 or 3 in 7 don't" with scenarios {
 
 test "a warning counts all numbers of tiles, even at a height that can't be made" with scenarios {
   with_tool(() => {
-    study = header
-      + rows_for("Ann", "resin", answers(4, [(0.2, 40, 0), (0.6, 1, 2)]))
-      + rows_for("Ann", "resin", answers(2, [(0.6, 1, 1)]))
+    study = trials_header
+      + rows_answering("Ann", "resin", answers(4, [(0.2, 40, 0), (0.6, 1, 2)]))
+      + rows_answering("Ann", "resin", answers(2, [(0.6, 1, 1)]))
     arguments = "- --heights 0.3,0.5 --resamples 100"
     expect run_command(arguments, input: study) == CommandResult {
       stdout: """
@@ -593,9 +599,14 @@ test "a warning counts all numbers of tiles, even at a height that can't be made
 
 test "misses below a threshold, or with no threshold, get no warning" with scenarios {
   with_tool(() => {
-    study = header
-      + rows_for("Ann", "resin", answers(4, [(0.1, 2, 6), (0.2, 3, 5), (0.4, 8, 0), (0.8, 8, 0)]))
-      + rows_for("Bo", "resin", answers(4, [(0.4, 2, 6), (0.8, 1, 7)]))
+    study = trials_header
+      + rows_answering("Ann", "resin", answers(4, [
+        (0.1, 2, 6),
+        (0.2, 3, 5),
+        (0.4, 8, 0),
+        (0.8, 8, 0),
+      ]))
+      + rows_answering("Bo", "resin", answers(4, [(0.4, 2, 6), (0.8, 1, 7)]))
     arguments = "- --heights 0.4,0.8 --share 50 --resamples 100"
     expect run_command(arguments, input: study) == CommandResult {
       stdout: """
@@ -625,11 +636,15 @@ test "misses below a threshold, or with no threshold, get no warning" with scena
 
 test "warnings go by material, volunteer and height, even with no recommendation" with scenarios {
   with_tool(() => {
-    study = header
-      + rows_for("Bo", "resin", answers(4, [(0.2, 40, 0), (0.4, 0, 3)]))
-      + rows_for("Ann", "resin", answers(4, [(0.2, 60, 0), (0.6, 0, 3), (0.8, 1, 3)]).reversed())
-      + rows_for("Cy", "resin", answers(4, [(0.8, 2, 6)]))
-      + rows_for("Ann", "paper", answers(4, [(0.3, 40, 0), (0.5, 1, 3)]))
+    study = trials_header
+      + rows_answering("Bo", "resin", answers(4, [(0.2, 40, 0), (0.4, 0, 3)]))
+      + rows_answering(
+        "Ann",
+        "resin",
+        answers(4, [(0.2, 60, 0), (0.6, 0, 3), (0.8, 1, 3)]).reversed(),
+      )
+      + rows_answering("Cy", "resin", answers(4, [(0.8, 2, 6)]))
+      + rows_answering("Ann", "paper", answers(4, [(0.3, 40, 0), (0.5, 1, 3)]))
     arguments = "- --heights 0.4,0.8 --share 100 --resamples 100"
     expect run_command(arguments, input: study) == CommandResult {
       stdout: """
@@ -673,7 +688,7 @@ test "warnings go by material, volunteer and height, even with no recommendation
 
 test "a warning writes names and heights as the rest of the report does" with scenarios {
   with_tool(() => {
-    study = header
+    study = trials_header
       + "\"A\nnn\",\"Re\tsin\",0.1,4,yes\n".repeat(60)
       + "\"a\nnn\",\"re\tsin\",0.30,4,no\n".repeat(2)
       + "\"a\nnn\",\"re\tsin\",0.30000000000000004,4,no\n"
@@ -692,7 +707,7 @@ fn plain_warnings(study: Str, printed: Str) -> List<Text> {
     material = paragraph.lines()[0]
     for line in paragraph.lines() {
       (name, some(finding)) = line.cut(':') else continue
-      threshold_mm = heights_in(finding).first() else continue
+      threshold_mm = printed_heights(finding).first() else continue
       for mm in simulated.ladder {
         rows = study.lines().filter(row => row.starts_with("{name},{material},{mm},"))
         missed = rows.count(row => row.ends_with(",no"))
@@ -720,13 +735,13 @@ test "the printed warnings are those that the file's rows call for, on any panel
           for tiles in [3, 4] {
             if rng.chance(0.3) { continue }
             session = person.uneven_session(tiles, 0.25, edit rng)
-            for row in rows_for(name, material, session).lines() { rows.push(row) }
+            for row in rows_answering(name, material, session).lines() { rows.push(row) }
           }
         }
       }
 
       rng.shuffle(edit rows)
-      study = header + rows.join("\n")
+      study = trials_header + rows.join("\n")
       goal = "--heights 0.2,0.5 --share {rng.between(1, 100)} --reliability {rng.between(50, 90)}"
       result = run_command("- {goal} --resamples 20", input: study)
       expect result.exit_code == 0 and result.stderr == ""
@@ -743,8 +758,6 @@ test "the printed warnings are those that the file's rows call for, on any panel
   })
 }
 
-const list_header = "material,height_mm\n"
-
 fn run_with_list(list: Str, study: Str, options: Str = "") -> CommandResult {
   write_file("lines.csv", list)
   run_command("- --workshop lines.csv {options}", input: study)
@@ -755,7 +768,7 @@ fn out_of_eight(volunteer: Str, material: Str, right: [Size]) -> Text {
   tried: List<Height> = [0.1, 0.2, 0.4, 0.8]
   var counts = List<(Height, Size, Size)>()
   for i, count in right { counts.push((tried[i], count, 8 - count)) }
-  rows_for(volunteer, material, answers(4, counts))
+  rows_answering(volunteer, material, answers(4, counts))
 }
 
 const resin_rows =
@@ -770,7 +783,7 @@ const vinyl_rows =
 test "a line that's only made in another material isn't recommended" with scenarios {
   with_tool(() => {
     write_file("lines.csv", list_header + "resin,0.3\nresin,0.8\nswell paper,0.4\nswell paper,0.6")
-    study = header + resin_rows + paper_rows
+    study = trials_header + resin_rows + paper_rows
     expect first_line("- --heights 0.3,0.4,0.6,0.8", study)
       == "Recommendation: 0.4 mm in resin. It serves 2 of 2 volunteers."
     expect first_line("- --workshop lines.csv", study)
@@ -796,7 +809,7 @@ fn refusal(message: Str) -> CommandResult {
 
 test "exactly one option gives the heights, and only one file is standard input" with scenarios {
   with_tool(() => {
-    study = header + "Ann,resin,0.4,4,yes\n".repeat(6)
+    study = trials_header + "Ann,resin,0.4,4,yes\n".repeat(6)
     not_one = refusal("give exactly one of --workshop and --heights (see --help)")
     expect run_with_list(list_header + "resin,0.5\n", study, "--heights 0.5") == not_one
     expect run_command("-", input: study) == not_one
@@ -807,7 +820,7 @@ test "exactly one option gives the heights, and only one file is standard input"
 
 test "a bad list exits with 2, even if the trials are wrong too" with scenarios {
   with_tool(() => {
-    study = header + "Ann,resin,0.4,4,yes\n".repeat(6) + each("", "Ann,resin,0.4,4,maybe\n")
+    study = trials_header + "Ann,resin,0.4,4,yes\n".repeat(6) + each("", "Ann,resin,0.4,4,maybe\n")
     expect run_with_list(list_header + "resin,0.5\nacrylic,0.1234567\n", study) == refusal(
       "the workshop's list: line 3: height_mm must be a number above 0 with up to six places, "
         + `such as 0.25, but it's "0.1234567"`
@@ -824,9 +837,9 @@ test "a bad list exits with 2, even if the trials are wrong too" with scenarios 
 test "an unlisted material keeps its warnings and volunteers, and gets a note" with scenarios {
   with_tool(() => {
     list = list_header + "resin,0.25\nresin,0.5\nacrylic,0.1\n"
-    study = header
+    study = trials_header
       + resin_rows
-      + rows_for("Ann", "zinc", answers(4, [(0.1, 60, 0), (0.8, 2, 6)]))
+      + rows_answering("Ann", "zinc", answers(4, [(0.1, 60, 0), (0.8, 2, 6)]))
       + out_of_eight("Cy", "zinc", [2, 8, 8])
     expect run_with_list(list, study, "--share 60") == CommandResult {
       stdout: """
@@ -875,7 +888,7 @@ test "with no recommendation, each material is ranked at its own tallest height"
   with_tool(() => {
     list = list_header + "resin,0.1\nswell paper,0.3\nswell paper,0.4\nvinyl,0.2\n"
     brass_rows = out_of_eight("Ann", "brass", [8]) + out_of_eight("Ben", "brass", [8])
-    study = header + resin_rows + paper_rows + vinyl_rows + brass_rows
+    study = trials_header + resin_rows + paper_rows + vinyl_rows + brass_rows
     expect run_with_list(list, study) == CommandResult {
       stdout: """
         Recommendation: none. No height that the workshop can make serves enough volunteers.
@@ -932,7 +945,7 @@ test "with no recommendation, each material is ranked at its own tallest height"
 
 test "a misspelled material gets both notes, and nothing is recommended" with scenarios {
   with_tool(() => {
-    write_file("trials.csv", header + paper_rows)
+    write_file("trials.csv", trials_header + paper_rows)
     list = list_header + "swell-paper,0.6\n"
     expect run_command("trials.csv --workshop -", input: list) == CommandResult {
       stdout: """
@@ -962,7 +975,9 @@ test "a misspelled material gets both notes, and nothing is recommended" with sc
 
 test "notes go by kind and then by name, whatever the case or the ranking" with scenarios {
   with_tool(() => {
-    study = header + rows_from("Ann", "Zinc", 0.1) + rows_from("Ann", "\"t\nin\"", 0.5)
+    study = trials_header
+      + rows_never_missing("Ann", "Zinc", 0.1)
+      + rows_never_missing("Ann", "\"t\nin\"", 0.5)
     printed = run_with_list(list_header + "Brass,1\n\"a\nsh\",1\n", study, "--resamples 20").stdout
     expect printed.lines()[1..6] == [
       "Note: t\u{fffd}in was tried, but the workshop doesn't make it.",
@@ -988,7 +1003,7 @@ test "a safe line in another material is offered, from an untidy list" with scen
       in house;0.50;swell paper
 
       """
-    expect run_with_list(list, header + resin_rows + paper_rows) == CommandResult {
+    expect run_with_list(list, trials_header + resin_rows + paper_rows) == CommandResult {
       stdout: """
         Recommendation: 0.5 mm in swell paper. It serves 2 of 2 volunteers.
         That meets the goal in 64% of resamples. No available height in this material gets to 95%, but 1 mm in resin does.
@@ -1028,57 +1043,58 @@ test "a safe line in another material is offered, from an untidy list" with scen
 test "the lowest safe line is offered, though a better material has a taller one" with scenarios {
   with_tool(() => {
     list = list_header + "swell paper,0.5\nvinyl,0.55\nvinyl,1\nresin,0.25\nresin,0.75\n"
-    expect run_with_list(list, header + resin_rows + paper_rows + vinyl_rows) == CommandResult {
-      stdout: """
-        Recommendation: 0.5 mm in swell paper. It serves 2 of 2 volunteers.
-        That meets the goal in 64% of resamples. No available height in this material gets to 95%, but 0.75 mm in resin does.
+    expect run_with_list(list, trials_header + resin_rows + paper_rows + vinyl_rows)
+      == CommandResult {
+        stdout: """
+          Recommendation: 0.5 mm in swell paper. It serves 2 of 2 volunteers.
+          That meets the goal in 64% of resamples. No available height in this material gets to 95%, but 0.75 mm in resin does.
 
-        The goal is to serve 80% of the volunteers, which takes 2 of 2.
-        Served means feeling the line 90% of the time, apart from guesses and slips.
-        In resin, the workshop can make 0.25 mm, 0.75 mm.
-        In swell paper, the workshop can make 0.5 mm.
-        In vinyl, the workshop can make 0.55 mm, 1 mm.
-        A range is the middle 90% of 1000 resamples of the trials, with seed 1.
+          The goal is to serve 80% of the volunteers, which takes 2 of 2.
+          Served means feeling the line 90% of the time, apart from guesses and slips.
+          In resin, the workshop can make 0.25 mm, 0.75 mm.
+          In swell paper, the workshop can make 0.5 mm.
+          In vinyl, the workshop can make 0.55 mm, 1 mm.
+          A range is the middle 90% of 1000 resamples of the trials, with seed 1.
 
-        Materials, best first
-        swell paper: 0.5 mm, which serves 2 of 2 volunteers.
-          That meets the goal in 64% of resamples. No available height in this material gets to 95%.
-          The goal takes 0.467 mm. Range 0.335 mm to 0.705 mm.
-        vinyl: 0.55 mm, which serves 2 of 2 volunteers.
-          That meets the goal in 60% of resamples. To get to 95%, use 1 mm.
-          The goal takes 0.473 mm. Range 0.378 mm to 0.791 mm.
-          Takes a taller line than swell paper in 64% of resamples, and a lower one in 34%.
-        resin: 0.75 mm, which serves 2 of 2 volunteers.
-          That meets the goal in 100% of resamples.
-          The goal takes 0.317 mm. Range 0.239 mm to 0.446 mm.
-          Takes a taller line than swell paper in 9% of resamples, and a lower one in 90%.
+          Materials, best first
+          swell paper: 0.5 mm, which serves 2 of 2 volunteers.
+            That meets the goal in 64% of resamples. No available height in this material gets to 95%.
+            The goal takes 0.467 mm. Range 0.335 mm to 0.705 mm.
+          vinyl: 0.55 mm, which serves 2 of 2 volunteers.
+            That meets the goal in 60% of resamples. To get to 95%, use 1 mm.
+            The goal takes 0.473 mm. Range 0.378 mm to 0.791 mm.
+            Takes a taller line than swell paper in 64% of resamples, and a lower one in 34%.
+          resin: 0.75 mm, which serves 2 of 2 volunteers.
+            That meets the goal in 100% of resamples.
+            The goal takes 0.317 mm. Range 0.239 mm to 0.446 mm.
+            Takes a taller line than swell paper in 9% of resamples, and a lower one in 90%.
 
-        Lowest reliable height for each volunteer in swell paper
-        Ann: 0.345 mm. Feels 0.221 mm half the time, and slips on 2% of trials.
-          Range 0.245 mm to 0.469 mm. 22 of 32 right, from 0.1 mm to 0.8 mm.
-        Ben: 0.467 mm. Feels 0.278 mm half the time, and slips on 2% of trials.
-          Range 0.3 mm to 0.701 mm. 20 of 32 right, from 0.1 mm to 0.8 mm.
+          Lowest reliable height for each volunteer in swell paper
+          Ann: 0.345 mm. Feels 0.221 mm half the time, and slips on 2% of trials.
+            Range 0.245 mm to 0.469 mm. 22 of 32 right, from 0.1 mm to 0.8 mm.
+          Ben: 0.467 mm. Feels 0.278 mm half the time, and slips on 2% of trials.
+            Range 0.3 mm to 0.701 mm. 20 of 32 right, from 0.1 mm to 0.8 mm.
 
-        Lowest reliable height for each volunteer in vinyl
-        Ann: 0.467 mm. Feels 0.278 mm half the time, and slips on 2% of trials.
-          Range 0.303 mm to 0.694 mm. 20 of 32 right, from 0.1 mm to 0.8 mm.
-        Ben: 0.473 mm. Feels 0.303 mm half the time, and slips on 2% of trials.
-          Range 0.333 mm to 0.712 mm. 19 of 32 right, from 0.1 mm to 0.8 mm.
+          Lowest reliable height for each volunteer in vinyl
+          Ann: 0.467 mm. Feels 0.278 mm half the time, and slips on 2% of trials.
+            Range 0.303 mm to 0.694 mm. 20 of 32 right, from 0.1 mm to 0.8 mm.
+          Ben: 0.473 mm. Feels 0.303 mm half the time, and slips on 2% of trials.
+            Range 0.333 mm to 0.712 mm. 19 of 32 right, from 0.1 mm to 0.8 mm.
 
-        Lowest reliable height for each volunteer in resin
-        Ann: 0.239 mm. Feels 0.153 mm half the time, and slips on 1% of trials.
-          Range 0.173 mm to 0.345 mm. 25 of 32 right, from 0.1 mm to 0.8 mm.
-        Ben: 0.317 mm. Feels 0.197 mm half the time, and slips on 2% of trials.
-          Range 0.228 mm to 0.44 mm. 23 of 32 right, from 0.1 mm to 0.8 mm.
+          Lowest reliable height for each volunteer in resin
+          Ann: 0.239 mm. Feels 0.153 mm half the time, and slips on 1% of trials.
+            Range 0.173 mm to 0.345 mm. 25 of 32 right, from 0.1 mm to 0.8 mm.
+          Ben: 0.317 mm. Feels 0.197 mm half the time, and slips on 2% of trials.
+            Range 0.228 mm to 0.44 mm. 23 of 32 right, from 0.1 mm to 0.8 mm.
 
-        """,
-    }
+          """,
+      }
   })
 }
 
 test "a safe line in another material is offered with --heights too" with scenarios {
   with_tool(() => {
-    study = header
+    study = trials_header
       + out_of_eight("Ann", "resin", [2, 7, 7, 7])
       + out_of_eight("Ann", "swell paper", [2, 4, 8, 8])
     expect run_command("- --heights 0.3,0.6", input: study) == CommandResult {
@@ -1116,8 +1132,13 @@ test "a safe line in another material is offered with --heights too" with scenar
 test "a line that's safe only in the resamples isn't offered" with scenarios {
   with_tool(() => {
     // Ann isn't served in resin, but with this seed she is in 95% of its resamples.
-    study = header
-      + rows_for("Ann", "resin", answers(4, [(0.1, 1, 4), (0.2, 5, 0), (0.4, 4, 1), (0.8, 4, 1)]))
+    study = trials_header
+      + rows_answering("Ann", "resin", answers(4, [
+        (0.1, 1, 4),
+        (0.2, 5, 0),
+        (0.4, 4, 1),
+        (0.8, 4, 1),
+      ]))
       + out_of_eight("Ann", "wood", [2, 7, 7, 7])
     arguments = "- --heights 0.4,0.8 --resamples 20 --seed 69996"
     printed = run_command(arguments, input: study).stdout
@@ -1128,32 +1149,32 @@ test "a line that's safe only in the resamples isn't offered" with scenarios {
 
 // What's said of a line when its height is the only one on offer. `percent` is how often it meets
 // the goal, or none if it doesn't serve the share.
-data Verdict { material: Text, mm: F64, served: Int, percent: Int?, need_mm: F64 }
+data Offer { material: Text, mm: F64, served: Int, percent: Int?, need_mm: F64 }
 
 fn number_after(line: Str, start: Str) -> Int? {
   rest = try line.cut_text(start).1
   rest.cut(' ').0.trim_suffix("%").to_int()
 }
 
-fn verdict_in(printed: Str, material: Str, mm: F64) -> Verdict {
+fn printed_offer(printed: Str, material: Str, mm: F64) -> Offer {
   lines = (printed.cut_text("\n{material}: ").1 else panic("it's ranked")).lines()
   percent = number_after(lines[1], "the goal in ")
   need = lines[if percent is none { 1 } else { 2 }].cut_text(". ").0
-  Verdict {
+  Offer {
     material,
     mm,
     served: number_after(lines[0], "serves ") else panic("{lines[0]}"),
     percent,
-    need_mm: heights_in(need).first() else F64.infinity(),
+    need_mm: printed_heights(need).first() else F64.infinity(),
   }
 }
 
-fn Verdict.is_safe(self) -> Bool { @percent is some(percent) and percent >= 95 }
+fn Offer.is_safe(self) -> Bool { @percent is some(percent) and percent >= 95 }
 
 // Each listed material's lowest line that serves the share, or else its tallest, best first.
 // `made` is in order of height.
-fn plain_ranking(made: [Verdict]) -> List<Verdict> {
-  var ranked = List<Verdict>()
+fn plain_ranking(made: [Offer]) -> List<Offer> {
+  var ranked = List<Offer>()
   for _, own in made.group_by(line => line.material) {
     ranked.push(own.first_where(line => line.percent is not none) else own[own.size - 1])
   }
@@ -1164,7 +1185,7 @@ fn plain_ranking(made: [Verdict]) -> List<Verdict> {
   })
 }
 
-fn plain_confidence(chosen: Verdict, made: [Verdict], elsewhere: [Verdict]) -> Text {
+fn plain_confidence(chosen: Offer, made: [Offer], elsewhere: [Offer]) -> Text {
   held = "That meets the goal in {chosen.percent else panic("it serves")}% of resamples."
   if chosen.is_safe() { return held }
 
@@ -1183,7 +1204,7 @@ fn plain_confidence(chosen: Verdict, made: [Verdict], elsewhere: [Verdict]) -> T
   "{short}."
 }
 
-fn expect_plain_offers(printed: Str, made: [Verdict]) {
+fn expect_plain_offers(printed: Str, made: [Offer]) {
   ranked = plain_ranking(made)
   best = ranked[0]
   opening = if best.percent is none {
@@ -1221,11 +1242,11 @@ fn measurements_in(printed: Str) -> List<Text> {
 }
 
 fn drawn_study(materials: [Text], edit rng: random.Rng) -> Text {
-  var study: Text = header
+  var study: Text = trials_header
   for material in materials {
     for name in ["Ann", "Ben"] {
       person = Person { half_mm: 0.1 + 0.15 * rng.float() }
-      study.add(rows_for(name, material, person.session(4, rng.between(3, 8), edit rng)))
+      study.add(rows_answering(name, material, person.session(4, rng.between(3, 8), edit rng)))
     }
   }
 
@@ -1239,14 +1260,14 @@ test "any list gets the offers that its lines would one by one, and moves no ran
     for _ in 0..30 {
       study = drawn_study(materials, edit rng)
       options = "--share {[50, 100][rng.below(2)]} --resamples 20"
-      var verdicts = List<Verdict>(), alone = ""
+      var offers = List<Offer>(), alone = ""
       for mm in [0.2, 0.3, 0.4, 0.6, 1.0] {
         alone = run_command("- --heights {mm} {options}", input: study).stdout
-        verdicts.append(materials.map(material => verdict_in(alone, material, mm)))
+        offers.append(materials.map(material => printed_offer(alone, material, mm)))
       }
 
       for _ in 0..10 {
-        var made = copy verdicts
+        var made = copy offers
         for _ in 0..rng.between(8, 19) { _ = made.remove(rng.below(made.size)) }
         var rows = made.map(line => "{line.material.upper_ascii()},{line.mm}")
         rng.shuffle(edit rows)
@@ -1272,7 +1293,7 @@ const tenths = "0.2,0.3,0.4,0.5,0.6,0.7,0.8,0.9,1"
 
 test "wear raises the recommendation and the safer height" with scenarios {
   with_tool(() => {
-    study = header + resin_rows
+    study = trials_header + resin_rows
     expect run_command("- --heights {tenths} --wear 0.1", input: study) == CommandResult {
       stdout: """
         Recommendation: 0.5 mm in resin. It serves 2 of 2 volunteers.
@@ -1303,7 +1324,7 @@ test "wear raises the recommendation and the safer height" with scenarios {
 test "a wear of 0 is the default, and isn't mentioned" with scenarios {
   with_tool(() => {
     arguments = "- --heights {tenths} {each("--wear 0", "--wear 0.000000", "")}"
-    expect run_command(arguments, input: header + resin_rows) == CommandResult {
+    expect run_command(arguments, input: trials_header + resin_rows) == CommandResult {
       stdout: """
         Recommendation: 0.4 mm in resin. It serves 2 of 2 volunteers.
         That meets the goal in 89% of resamples. To get to 95%, use 0.5 mm.
@@ -1334,47 +1355,48 @@ test "wear is the same in every material of a workshop's list" with scenarios {
     list = list_header
       + "resin,0.3\nresin,0.4\nresin,0.5\nresin,0.6\nresin,0.7\nresin,0.8\n"
       + "swell paper,0.4\nswell paper,0.6\nswell paper,0.8\nswell paper,1\nswell paper,1.2\n"
-    expect run_with_list(list, header + resin_rows + paper_rows, "--wear 0.20") == CommandResult {
-      stdout: """
-        Recommendation: 0.6 mm in resin. It serves 2 of 2 volunteers.
-        That meets the goal in 89% of resamples. To get to 95%, use 0.7 mm.
-
-        The goal is to serve 80% of the volunteers, which takes 2 of 2.
-        Served means feeling the line 90% of the time, apart from guesses and slips.
-        The lines on offer allow for 0.2 mm of wear.
-        In resin, the workshop can make 0.3 mm, 0.4 mm, 0.5 mm, 0.6 mm, 0.7 mm, 0.8 mm.
-        In swell paper, the workshop can make 0.4 mm, 0.6 mm, 0.8 mm, 1 mm, 1.2 mm.
-        A range is the middle 90% of 1000 resamples of the trials, with seed 1.
-
-        Materials, best first
-        resin: 0.6 mm, which serves 2 of 2 volunteers.
+    expect run_with_list(list, trials_header + resin_rows + paper_rows, "--wear 0.20")
+      == CommandResult {
+        stdout: """
+          Recommendation: 0.6 mm in resin. It serves 2 of 2 volunteers.
           That meets the goal in 89% of resamples. To get to 95%, use 0.7 mm.
-          The goal takes 0.317 mm. Range 0.239 mm to 0.446 mm.
-        swell paper: 0.8 mm, which serves 2 of 2 volunteers.
-          That meets the goal in 86% of resamples. To get to 95%, use 1 mm.
-          The goal takes 0.467 mm. Range 0.335 mm to 0.705 mm.
-          Takes a taller line than resin in 90% of resamples, and a lower one in 9%.
 
-        Lowest reliable height for each volunteer in resin
-        Ann: 0.239 mm. Feels 0.153 mm half the time, and slips on 1% of trials.
-          Range 0.173 mm to 0.345 mm. 25 of 32 right, from 0.1 mm to 0.8 mm.
-        Ben: 0.317 mm. Feels 0.197 mm half the time, and slips on 2% of trials.
-          Range 0.228 mm to 0.44 mm. 23 of 32 right, from 0.1 mm to 0.8 mm.
+          The goal is to serve 80% of the volunteers, which takes 2 of 2.
+          Served means feeling the line 90% of the time, apart from guesses and slips.
+          The lines on offer allow for 0.2 mm of wear.
+          In resin, the workshop can make 0.3 mm, 0.4 mm, 0.5 mm, 0.6 mm, 0.7 mm, 0.8 mm.
+          In swell paper, the workshop can make 0.4 mm, 0.6 mm, 0.8 mm, 1 mm, 1.2 mm.
+          A range is the middle 90% of 1000 resamples of the trials, with seed 1.
 
-        Lowest reliable height for each volunteer in swell paper
-        Ann: 0.345 mm. Feels 0.221 mm half the time, and slips on 2% of trials.
-          Range 0.245 mm to 0.469 mm. 22 of 32 right, from 0.1 mm to 0.8 mm.
-        Ben: 0.467 mm. Feels 0.278 mm half the time, and slips on 2% of trials.
-          Range 0.3 mm to 0.701 mm. 20 of 32 right, from 0.1 mm to 0.8 mm.
+          Materials, best first
+          resin: 0.6 mm, which serves 2 of 2 volunteers.
+            That meets the goal in 89% of resamples. To get to 95%, use 0.7 mm.
+            The goal takes 0.317 mm. Range 0.239 mm to 0.446 mm.
+          swell paper: 0.8 mm, which serves 2 of 2 volunteers.
+            That meets the goal in 86% of resamples. To get to 95%, use 1 mm.
+            The goal takes 0.467 mm. Range 0.335 mm to 0.705 mm.
+            Takes a taller line than resin in 90% of resamples, and a lower one in 9%.
 
-        """,
-    }
+          Lowest reliable height for each volunteer in resin
+          Ann: 0.239 mm. Feels 0.153 mm half the time, and slips on 1% of trials.
+            Range 0.173 mm to 0.345 mm. 25 of 32 right, from 0.1 mm to 0.8 mm.
+          Ben: 0.317 mm. Feels 0.197 mm half the time, and slips on 2% of trials.
+            Range 0.228 mm to 0.44 mm. 23 of 32 right, from 0.1 mm to 0.8 mm.
+
+          Lowest reliable height for each volunteer in swell paper
+          Ann: 0.345 mm. Feels 0.221 mm half the time, and slips on 2% of trials.
+            Range 0.245 mm to 0.469 mm. 22 of 32 right, from 0.1 mm to 0.8 mm.
+          Ben: 0.467 mm. Feels 0.278 mm half the time, and slips on 2% of trials.
+            Range 0.3 mm to 0.701 mm. 20 of 32 right, from 0.1 mm to 0.8 mm.
+
+          """,
+      }
   })
 }
 
 test "a line may wear down to exactly the height that's needed" with scenarios {
   with_tool(() => {
-    study = header + rows_for("Ann", "resin", answers(4, [(0.2, 16, 0), (0.4, 16, 0)]))
+    study = trials_header + rows_answering("Ann", "resin", answers(4, [(0.2, 16, 0), (0.4, 16, 0)]))
     expect run_command("- --heights 0.2,0.3,0.4 --wear 0.1", input: study) == CommandResult {
       stdout: """
         Recommendation: 0.3 mm in resin. It serves 1 of 1 volunteer.
@@ -1402,7 +1424,7 @@ test "a line may wear down to exactly the height that's needed" with scenarios {
 
 test "with no recommendation, the tallest line is counted once worn" with scenarios {
   with_tool(() => {
-    study = header + resin_rows + out_of_eight("Cy", "resin", [2, 2, 2, 2])
+    study = trials_header + resin_rows + out_of_eight("Cy", "resin", [2, 2, 2, 2])
     expect run_command("- --heights 0.3,0.4 --wear 0.1", input: study) == CommandResult {
       stdout: """
         Recommendation: none. No height that the workshop can make serves enough volunteers.
@@ -1433,7 +1455,7 @@ test "with no recommendation, the tallest line is counted once worn" with scenar
 test "a warning is of the fresh tile, whatever the wear" with scenarios {
   with_tool(() => {
     ann = answers(4, [(0.2, 40, 0), (0.25, 3, 3), (0.4, 16, 0)])
-    study = header + rows_for("Ann", "resin", ann)
+    study = trials_header + rows_answering("Ann", "resin", ann)
     expect run_command("- --heights {tenths} --wear 0.1", input: study) == CommandResult {
       stdout: """
         Recommendation: 0.3 mm in resin. It serves 1 of 1 volunteer.
@@ -1462,7 +1484,7 @@ test "a warning is of the fresh tile, whatever the wear" with scenarios {
 
 test "a wear that isn't a number from 0 up, with up to six places, is refused" with scenarios {
   with_tool(() => {
-    study = header + "Ann,resin,0.2,4,yes\n".repeat(8)
+    study = trials_header + "Ann,resin,0.2,4,yes\n".repeat(8)
     for wear in ["-0.1", "0.1234567", "-0.0000001", "0.1mm", "0,1", "nan", "inf", "1e300"] {
       expect run_command("- --heights 0.2,0.3,0.4 --wear {wear}", input: study) == refusal(
         "--wear must be a number from 0 up in mm, with up to six places, as in 0.1 (see --help)"
@@ -1504,16 +1526,16 @@ test "with wear, each line is offered as a fresh one that much lower would be" w
       study = drawn_study(materials, edit rng)
       options = "--share {[50, 100][rng.below(2)]} --resamples 20"
       wear = rng.between(1, 5)
-      var verdicts = List<Verdict>()
+      var offers = List<Offer>()
       for left in [2, 3, 4, 6, 10] {
         fresh = run_command("- --heights {from_tenths(left)} {options}", input: study).stdout
         for material in materials {
-          verdicts.push(verdict_in(fresh, material, from_tenths(left + wear)))
+          offers.push(printed_offer(fresh, material, from_tenths(left + wear)))
         }
       }
 
       for _ in 0..10 {
-        var made = copy verdicts
+        var made = copy offers
         for _ in 0..rng.between(8, 19) { _ = made.remove(rng.below(made.size)) }
         list = list_header + made.map(line => "{line.material},{line.mm}").join("\n")
         printed = run_with_list(list, study, "{options} --wear {from_tenths(wear)}").stdout
@@ -1541,7 +1563,7 @@ fn best_material(printed: Str) -> Text {
 test "more wear never lowers the answer, or changes what fingers felt" with scenarios {
   with_tool(() => {
     var rng = random.new(1), reranked = 0
-    failed_rows = rows_for("Ann", "zinc", answers(4, [(0.3, 60, 0), (0.8, 2, 6)]))
+    failed_rows = rows_answering("Ann", "zinc", answers(4, [(0.3, 60, 0), (0.8, 2, 6)]))
     for _ in 0..20 {
       study = drawn_study(["paper", "resin"], edit rng) + failed_rows
       var list: Text = list_header
@@ -1556,7 +1578,7 @@ test "more wear never lowers the answer, or changes what fingers felt" with scen
       var last_mm = 0.0
       for wear in ["0", "0.000001", "0.05", "0.1", "0.25", "0.6", "2"] {
         worn = run_with_list(list, study, "{options} --wear {wear}").stdout
-        mm = heights_in(worn.lines()[0]).first() else F64.infinity()
+        mm = printed_heights(worn.lines()[0]).first() else F64.infinity()
         expect mm >= last_mm
         last_mm = mm
 
@@ -1578,7 +1600,8 @@ const six_heights = "0.2,0.3,0.4,0.5,0.6,0.8"
 
 test "a miss on a low line doesn't lower the recommendation" with scenarios {
   with_tool(() => {
-    study = header + rows_from("Ann", "resin", 0.8) + each("", "Ann,resin,0.1,4,no\n")
+    study =
+      trials_header + rows_never_missing("Ann", "resin", 0.8) + each("", "Ann,resin,0.1,4,no\n")
     expect first_line("- --heights {six_heights}", study)
       == "Recommendation: 0.8 mm in resin. It serves 1 of 1 volunteer."
   })
@@ -1587,7 +1610,7 @@ test "a miss on a low line doesn't lower the recommendation" with scenarios {
 test "the lowest line got right is called that only if a lower one was tried" with scenarios {
   with_tool(() => {
     (missed_mm, words) = each(("0.1", "got right"), ("0.8", "tried"))
-    study = header + rows_from("Ann", "resin", 0.8) + "Ann,resin,{missed_mm},2,no\n"
+    study = trials_header + rows_never_missing("Ann", "resin", 0.8) + "Ann,resin,{missed_mm},2,no\n"
     expect run_command("- --heights 1 --resamples 20", input: study).stdout
       .lines()
       .has("Ann: 0.8 mm, the lowest that they {words}.")
@@ -1599,7 +1622,8 @@ const late_riser = answers(4, [(0.1, 3, 7), (0.2, 5, 5), (0.3, 5, 5), (0.4, 8, 2
 
 test "a miss on a tall line doesn't make someone served" with scenarios {
   with_tool(() => {
-    study = header + rows_for("Ann", "resin", late_riser) + each("", "Ann,resin,0.8,4,no\n")
+    study =
+      trials_header + rows_answering("Ann", "resin", late_riser) + each("", "Ann,resin,0.8,4,no\n")
     expect first_line("- --heights 0.5,0.6,0.8", study) == no_recommendation
   })
 }
@@ -1637,12 +1661,12 @@ test "reports differ only in spelling, whatever the case of the names" with scen
   with_tool(() => {
     var rng = random.new(1)
     for seed in 0..20 {
-      var study: Text = header, list: Text = list_header
+      var study: Text = trials_header, list: Text = list_header
       for material in ["paper", "résine", "weißblech"] {
         list.add("{material},0.4\n{material},{from_tenths(rng.between(5, 9))}\n")
         for name in ["ann", "bo", "émile", "νίκος"] {
           person = Person { half_mm: 0.1 + 0.15 * rng.float() }
-          study.add(rows_for(name, material, person.session(4, 3, edit rng)))
+          study.add(rows_answering(name, material, person.session(4, 3, edit rng)))
         }
       }
 
@@ -1657,7 +1681,7 @@ test "reports differ only in spelling, whatever the case of the names" with scen
 
 test "the report on someone who missed their only low line" with scenarios {
   with_tool(() => {
-    study = header + rows_from("Ann", "resin", 0.8) + "Ann,resin,0.1,4,no\n"
+    study = trials_header + rows_never_missing("Ann", "resin", 0.8) + "Ann,resin,0.1,4,no\n"
     expect run_command("- --heights {six_heights}", input: study) == CommandResult {
       stdout: """
         Recommendation: 0.8 mm in resin. It serves 1 of 1 volunteer.
@@ -1684,7 +1708,7 @@ test "the report on someone who missed their only low line" with scenarios {
 
 test "the report on someone who missed their only tall line" with scenarios {
   with_tool(() => {
-    study = header + rows_for("Ann", "resin", late_riser) + "Ann,resin,0.8,4,no\n"
+    study = trials_header + rows_answering("Ann", "resin", late_riser) + "Ann,resin,0.8,4,no\n"
     expect run_command("- --heights 0.5,0.6,0.8", input: study) == CommandResult {
       stdout: """
         Recommendation: none. No height that the workshop can make serves enough volunteers.
@@ -1709,13 +1733,18 @@ test "the report on someone who missed their only tall line" with scenarios {
 
 test "one right answer on a line is enough to widen a threshold's span" with scenarios {
   with_tool(() => {
-    study = header
-      + rows_for("Ann", "resin", late_riser)
-      + rows_for("Bo", "resin", late_riser)
+    study = trials_header
+      + rows_answering("Ann", "resin", late_riser)
+      + rows_answering("Bo", "resin", late_riser)
       + "Bo,resin,0.8,4,yes\nBo,resin,0.8,2,no\n"
-      + rows_for("Cy", "resin", answers(4, [(0.1, 1, 3), (0.8, 20, 0)]))
-      + rows_for("Di", "resin", answers(4, [(0.1, 0, 8), (0.2, 5, 3), (0.4, 8, 0), (0.8, 0, 1)]))
-      + rows_from("Ed", "resin", 0.8)
+      + rows_answering("Cy", "resin", answers(4, [(0.1, 1, 3), (0.8, 20, 0)]))
+      + rows_answering("Di", "resin", answers(4, [
+        (0.1, 0, 8),
+        (0.2, 5, 3),
+        (0.4, 8, 0),
+        (0.8, 0, 1),
+      ]))
+      + rows_never_missing("Ed", "resin", 0.8)
     expect run_command("- --heights {six_heights}", input: study) == CommandResult {
       stdout: """
         Recommendation: 0.8 mm in resin. It serves 4 of 5 volunteers.
@@ -1752,7 +1781,7 @@ test "names in any case get lower-case draws, and each volunteer their own" with
   with_tool(() => {
     session = answers(4, [(0.1, 1, 3), (0.2, 3, 1), (0.4, 4, 0), (0.8, 4, 0)])
     names: List<Text> = ["ANN", "bo", "Cy", "DI", "ed", "Flo"]
-    study = header + names.map(name => rows_for(name, "RESIN", session)).join("")
+    study = trials_header + names.map(name => rows_answering(name, "RESIN", session)).join("")
     arguments = "- --heights 0.4,0.8 --share 100 --resamples 100 --seed 7"
     expect run_command(arguments, input: study) == CommandResult {
       stdout: """
@@ -1861,11 +1890,7 @@ fn with_notes(study: Str, notes: [(Int, Str)]) -> Text {
   noted
 }
 
-fn hidden_row_at(line: Int) -> Text {
-  "line {line}: a cell runs over several lines and could hide a row, so look for a stray quote mark"
-}
-
-const ann_alone = header + out_of_eight("Ann", "resin", [2, 7, 8, 8])
+const ann_alone = trials_header + out_of_eight("Ann", "resin", [2, 7, 8, 8])
 
 test "quote marks that would lose trials exit with 1" with scenarios {
   with_tool(() => {

@@ -1,4 +1,5 @@
 import random
+import ./test_files { complaint, hidden_row_at, list_header }
 
 const separators: List<Text> = [",", ";", "\t", "|"]
 
@@ -8,15 +9,6 @@ fn materials_in(text: Str) -> List<Text> {
   each_row(text, [:material, :made_height], row => found.push(row.read_cell(:material, read_name)))
   if found.is_empty() { fail Problem.no_lines }
   found
-}
-
-fn complaint(text: Str) -> Text {
-  _ = materials_in(text) catch problem { return problem.message() }
-  "none"
-}
-
-fn hidden_row_at(line: Int) -> Text {
-  "line {line}: a cell runs over several lines and could hide a row, so look for a stray quote mark"
 }
 
 test "wherever quote marks stray, every row that was typed is read or the file is refused" {
@@ -53,18 +45,18 @@ test "a cell is refused just if it has a line break and a row's worth of separat
     .replace(",", separator)
     .replace("HEADING", heading)
     .replace("NOTE", note)
-  expect complaint(file)
+  expect complaint(materials_in, file)
     == if line_break != "" and held >= 3 { hidden_row_at(line) } else { "none" }
 }
 
 test "such a cell is refused in a row that looks empty, even above the headings" {
   (tidy, blank) = ("material\theight_mm\nresin\t1\n", "\"\n\t\"\n")
-  expect complaint(tidy + blank) == hidden_row_at(3)
-  expect complaint(blank + tidy) == hidden_row_at(1)
-  expect complaint("\"\n\"\n" + tidy) == "none"
+  expect complaint(materials_in, tidy + blank) == hidden_row_at(3)
+  expect complaint(materials_in, blank + tidy) == hidden_row_at(1)
+  expect complaint(materials_in, "\"\n\"\n" + tidy) == "none"
 }
 
 test "a stray quote mark is named, and not the missing column or short row that it makes" {
-  expect complaint("material,\"height_mm\nresin,1\"\n") == hidden_row_at(1)
-  expect complaint("material,height_mm\n\"resin,1\nzinc,1\"\n") == hidden_row_at(2)
+  expect complaint(materials_in, "material,\"height_mm\nresin,1\"\n") == hidden_row_at(1)
+  expect complaint(materials_in, list_header + "\"resin,1\nzinc,1\"\n") == hidden_row_at(2)
 }

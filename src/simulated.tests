@@ -55,27 +55,3 @@ pub fn Person.ideal_tally(self, height: Height, tiles: Tiles) -> Tally {
   right = (@chance_right(height, tiles) * 1e6).round().to_int() else panic("it's a chance")
   Tally { height, tiles, right, wrong: 1_000_000 - right }
 }
-
-pub const header = "volunteer,material,height_mm,tiles,correct\n"
-
-// Rows for someone who is always right from `lowest` up, and tried nothing lower, so that `lowest`
-// is their threshold.
-pub fn rows_from(volunteer: Str, material: Str, lowest: Height) -> Text {
-  "{volunteer},{material},{lowest},4,yes\n".repeat(20)
-}
-
-// Rows for someone who is right only as often as chance.
-pub fn rows_guessing(volunteer: Str, material: Str) -> Text {
-  "{volunteer},{material},1,2,yes\n{volunteer},{material},1,2,no\n".repeat(10)
-}
-
-// A row for each of the trials.
-pub fn rows_for(volunteer: Str, material: Str, tallies: [Tally]) -> Text {
-  var rows = ""
-  for tally in tallies {
-    start = "{volunteer},{material},{tally.height},{tally.tiles}"
-    rows.add("{start},yes\n".repeat(tally.right) + "{start},no\n".repeat(tally.wrong))
-  }
-
-  rows
-}

@@ -1,15 +1,9 @@
 import random
-
-const header = "volunteer,material,height_mm,tiles,correct\n"
-
-fn complaint(text: Str) -> Text {
-  _ = read_study(text) catch problem { return problem.message() }
-  "none"
-}
+import ./test_files { complaint, trials_header }
 
 test "trials are tallied by material, volunteer, height and tiles" {
   study = read_study(
-    header + """
+    trials_header + """
       Bo,resin,0.4,2,yes
       Ann,resin,0.40,3,no
       Ann,resin,0.2,3,1
@@ -30,13 +24,13 @@ test "trials are tallied by material, volunteer, height and tiles" {
 }
 
 test "a name is the same whatever its case and the spaces around it" {
-  study = read_study(header + "émile,resin,1,2,y\n Émile ,RESIN,1,2,y\n")
+  study = read_study(trials_header + "émile,resin,1,2,y\n Émile ,RESIN,1,2,y\n")
   expect study.volunteers == ["Émile"]
   expect study.materials.size == 1
 }
 
 test "a spreadsheet's export is read, with its own order of columns" {
-  plain = read_study(header + "Ann,resin,0.5,2,y\n")
+  plain = read_study(trials_header + "Ann,resin,0.5,2,y\n")
   expect read_study(
     "\u{feff}Correct;Tiles;Note; Height_mm;Material;Volunteer\r\n"
       + "y;2;\"tired; cold\";0.5;resin;Ann\r\n;;;;;\r\n"
@@ -44,23 +38,25 @@ test "a spreadsheet's export is read, with its own order of columns" {
 }
 
 test "a row that can't be understood is refused, by its line" {
-  start = header + "Ann,resin,1,2,y\n"
-  expect complaint(start + " ,resin,1,2,y") == `line 3: volunteer must be a name, but it's " "`
-  expect complaint(start + "Ann,,1,2,y") == `line 3: material must be a name, but it's ""`
-  expect complaint(start + "Ann,resin,0,2,y")
+  start = trials_header + "Ann,resin,1,2,y\n"
+  expect complaint(read_study, start + " ,resin,1,2,y")
+    == `line 3: volunteer must be a name, but it's " "`
+  expect complaint(read_study, start + "Ann,,1,2,y")
+    == `line 3: material must be a name, but it's ""`
+  expect complaint(read_study, start + "Ann,resin,0,2,y")
     == `line 3: height_mm must be a number above 0, such as 0.25, but it's "0"`
-  expect complaint(start + "Ann,resin,1,1,y")
+  expect complaint(read_study, start + "Ann,resin,1,1,y")
     == `line 3: tiles must be a whole number, 2 or more, but it's "1"`
-  expect complaint(start + "Ann,resin,1,2,")
+  expect complaint(read_study, start + "Ann,resin,1,2,")
     == `line 3: correct must be yes or no (or y or n, true or false, 1 or 0), but it's ""`
-  expect complaint(start + "Ann,resin,0,5,2,y").starts_with("line 3: ")
-  expect complaint(start + "\"Ann,resin,1,2,y") == "line 3: a quote isn't closed"
+  expect complaint(read_study, start + "Ann,resin,0,5,2,y").starts_with("line 3: ")
+  expect complaint(read_study, start + "\"Ann,resin,1,2,y") == "line 3: a quote isn't closed"
 }
 
 test "a file needs every column and a trial" {
-  expect complaint("volunteer,material,height_mm,correct\nAnn,resin,1,y")
+  expect complaint(read_study, "volunteer,material,height_mm,correct\nAnn,resin,1,y")
     == "the first line must name a column called tiles"
-  expect complaint(each("", "\n", header)) == "there are no trials"
+  expect complaint(read_study, each("", "\n", trials_header)) == "there are no trials"
 }
 
 type Pick = Int where 0 <= it <= 2
@@ -72,7 +68,7 @@ fn file_of(rows: [Row]) -> Text {
     "{volunteers[row.volunteer]},m{row.material},{row.step + 1},{row.extra_tiles + 2},{row.is_right}\n"
   })
 
-  header + lines.join("")
+  trials_header + lines.join("")
 }
 
 test "every trial counts once, in whatever order the rows come" (first: Row, rest: List<Row>) {
@@ -129,12 +125,14 @@ test "each separator is read, and the others in a cell don't confuse it" {
     "Ann,resin,0.5,2,y,NOTE\n".repeat(30),
   ]
   expect read_study(rows.join("").replace(",", separator).replace("NOTE", others))
-    == read_study(header + "Ann,resin,0.5,2,y\n".repeat(30))
+    == read_study(trials_header + "Ann,resin,0.5,2,y\n".repeat(30))
 }
 
 test "a column that's named twice is refused, since either could be meant" {
-  expect complaint("volunteer,material,height_mm,tiles,correct,Correct\nAnn,resin,1,2,y,n")
-    == "line 1: two columns have the same name"
+  expect complaint(
+    read_study,
+    "volunteer,material,height_mm,tiles,correct,Correct\nAnn,resin,1,2,y,n",
+  ) == "line 1: two columns have the same name"
 }
 
 test "every way to write an answer" {
@@ -144,8 +142,8 @@ test "every way to write an answer" {
 }
 
 test "any text is read or refused, without a panic" (text: Text) {
-  _ = complaint(text)
-  _ = complaint(header + text)
+  _ = complaint(read_study, text)
+  _ = complaint(read_study, trials_header + text)
 }
 
 test "a series can't be empty or out of order" {
@@ -159,19 +157,21 @@ test "commas in the notes don't make a file unreadable in one order of its rows"
   heading =
     "volunteer;material;height_mm;tiles;correct;note (cold, tired, wet, dry, left, right, etc.)\n"
   (noted, plain) = ("Ann;resin;1;4;y;cold, tired\n".repeat(20), "Ann;resin;1;4;y;\n")
-  expect complaint(heading + plain + noted) == "none"
-  expect complaint(heading + noted + plain) == "none"
+  expect complaint(read_study, heading + plain + noted) == "none"
+  expect complaint(read_study, heading + noted + plain) == "none"
 }
 
 test "other columns are ignored, even two with the same name" {
-  expect complaint("volunteer,note,material,height_mm,tiles,correct,Note\nAnn,a,resin,1,2,y,b")
-    == "none"
+  expect complaint(
+    read_study,
+    "volunteer,note,material,height_mm,tiles,correct,Note\nAnn,a,resin,1,2,y,b",
+  ) == "none"
 }
 
 test "an empty row is ignored, however wide it is, and above the headings too" {
   (empty, row) = (each(" \n", ",,\n", ",,,,\n", ",,,,,,\n"), "Ann,resin,1,2,y\n")
-  expect complaint(header + row + empty) == "none"
-  expect complaint(empty + header + row) == "none"
+  expect complaint(read_study, trials_header + row + empty) == "none"
+  expect complaint(read_study, empty + trials_header + row) == "none"
 }
 
 // Writes the same trials as a person's spreadsheet might: with any separator, the columns in any
@@ -216,14 +216,16 @@ test "only the trials in a file decide what's read from it" (
 
 test "a row with too few cells or too many is refused, even if its trial could be read" {
   start = "volunteer,material,height_mm,tiles,correct,note\n"
-  expect complaint(start + each("Ann,resin,1,2,y", "Ann,resin,1,2,y,a,b", "Ann"))
+  expect complaint(read_study, start + each("Ann,resin,1,2,y", "Ann,resin,1,2,y,a,b", "Ann"))
     == "line 2: a row has a different number of cells than the header"
 }
 
 test "a missing column is named, whatever the separator and the quotes" {
   separator = each(",", ";", "\t", "|")
-  expect complaint(`"volunteer","material","height_mm","correct"`.replace(",", separator))
-    == "the first line must name a column called tiles"
-  expect complaint(`"a","b"`.replace(",", separator))
+  expect complaint(
+    read_study,
+    `"volunteer","material","height_mm","correct"`.replace(",", separator),
+  ) == "the first line must name a column called tiles"
+  expect complaint(read_study, `"a","b"`.replace(",", separator))
     == "the first line must name a column called volunteer"
 }

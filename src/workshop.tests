@@ -1,11 +1,5 @@
 import random
-
-const header = "material,height_mm\n"
-
-fn complaint(text: Str) -> Text {
-  _ = read_list(text) catch problem { return problem.message() }
-  "none"
-}
+import ./test_files { complaint, list_header }
 
 fn listings_of(text: Str) -> List<Listing> {
   :listed(listings) = read_list(text) else panic("it came from a list")
@@ -13,14 +7,14 @@ fn listings_of(text: Str) -> List<Listing> {
 }
 
 test "materials are in order of name, ignoring case, with each height once and the lowest first" {
-  expect listings_of(header + "resin,0.8\nacrylic,1\n Resin ,0.3\nresin,0.80\n") == [
+  expect listings_of(list_header + "resin,0.8\nacrylic,1\n Resin ,0.3\nresin,0.80\n") == [
     Listing { material: "acrylic", heights: [1] },
     Listing { material: "Resin", heights: [0.3, 0.8] },
   ]
 }
 
 test "a material is found whatever its case, and however its accents were typed" {
-  made = read_list(header + "Résine,0.3\n")
+  made = read_list(list_header + "Résine,0.3\n")
   expect made.heights_in(each("résine", "RÉSINE", "re\u{301}sine")) == [0.3]
   expect made.heights_in("resine") == []
 }
@@ -32,26 +26,29 @@ test "a spreadsheet's export is read, and the trials' columns mean nothing in it
 }
 
 test "a height is never rounded" {
-  expect read_list(header + "resin,0.399999").heights_in("resin") == [0.399999]
+  expect read_list(list_header + "resin,0.399999").heights_in("resin") == [0.399999]
   cell = each("0.1234567", "0.30000000000000004", "0", "-1", "", "0.3mm", "nan")
-  expect complaint(header + "resin,{cell}")
+  expect complaint(read_list, list_header + "resin,{cell}")
     == "line 2: height_mm must be a number above 0 with up to six places, such as 0.25, "
       + "but it's \"{cell}\""
 }
 
 test "a row that can't be understood is refused, by its line" {
-  start = "\n" + header + "resin,1\n,\n"
-  expect complaint(start + " ,1") == `line 5: material must be a name, but it's " "`
-  expect complaint(start + "\"resin,1") == "line 5: a quote isn't closed"
-  expect complaint(start + each("resin", "resin,0,3"))
+  start = "\n" + list_header + "resin,1\n,\n"
+  expect complaint(read_list, start + " ,1") == `line 5: material must be a name, but it's " "`
+  expect complaint(read_list, start + "\"resin,1") == "line 5: a quote isn't closed"
+  expect complaint(read_list, start + each("resin", "resin,0,3"))
     == "line 5: a row has a different number of cells than the header"
 }
 
 test "a list needs each column once, and a line" {
-  expect complaint("material\nresin") == "the first line must name a column called height_mm"
-  expect complaint("height_mm\n1") == "the first line must name a column called material"
-  expect complaint("material,height_mm,Material\na,1,b") == "line 1: two columns have the same name"
-  expect complaint(each("", "\n", header, header + ",\n")) == "there are no lines that can be made"
+  expect complaint(read_list, "material\nresin")
+    == "the first line must name a column called height_mm"
+  expect complaint(read_list, "height_mm\n1") == "the first line must name a column called material"
+  expect complaint(read_list, "material,height_mm,Material\na,1,b")
+    == "line 1: two columns have the same name"
+  expect complaint(read_list, each("", "\n", list_header, list_header + ",\n"))
+    == "there are no lines that can be made"
 }
 
 type Pick = Int where 0 <= it <= 3
@@ -59,7 +56,7 @@ data Line { name: Pick, step: Pick }
 
 fn file_of(lines: [Line]) -> Text {
   names = ["a", "A", "b", "B"]
-  header + lines.map(line => "{names[line.name]},{line.step + 1}\n").join("")
+  list_header + lines.map(line => "{names[line.name]},{line.step + 1}\n").join("")
 }
 
 test "a line can be made just if it has a row, in whatever order the rows come" (
@@ -81,6 +78,6 @@ test "a line can be made just if it has a row, in whatever order the rows come" 
 }
 
 test "any text is read or refused, without a panic" (text: Text) {
-  _ = complaint(text)
-  _ = complaint(header + text)
+  _ = complaint(read_list, text)
+  _ = complaint(read_list, list_header + text)
 }
