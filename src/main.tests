@@ -1,14 +1,18 @@
-// These tests run the real main on a simulated machine.
+// Runs the real main on a simulated machine, to test its options and exit codes. The tests of what
+// it reports are in end_to_end/, with a file for each subject, and they use these helpers too.
 import random
 import unicode
 import server/scenarios { CommandResult, run_command, write_file }
+import /src/end_to_end/reports { lines_starting, no_recommendation, printed_heights }
+import /src/end_to_end/studies { six_heights, tenths }
 import ./height { Height }
 import ./simulated { Person, answers }
 import ./test_files {
   hidden_row_at, list_header, rows_answering, rows_guessing, rows_never_missing, trials_header,
 }
 
-fn with_tool(scene: fn()) {
+// The machine has a small study in study.csv, and a file that isn't UTF-8 in latin.csv.
+pub fn with_tool(scene: fn()) {
   rising =
     "Bob,resin,0.1,4,yes\nBob,resin,0.1,4,no\n".repeat(10) + rows_never_missing("Bob", "resin", 0.4)
   study = trials_header
@@ -21,114 +25,31 @@ fn with_tool(scene: fn()) {
   scenarios.run(main, autostart: false, files: files, scene)
 }
 
-fn first_line(arguments: Str, input: Str = "") -> Text {
-  result = run_command(arguments, input: input)
-  expect result.exit_code == 0 and result.stderr == ""
-  result.stdout.lines()[0]
+pub fn run_with_list(list: Str, study: Str, options: Str = "") -> CommandResult {
+  write_file("lines.csv", list)
+  run_command("- --workshop lines.csv {options}", input: study)
 }
 
-const no_recommendation =
-  "Recommendation: none. No height that the workshop can make serves enough volunteers."
-
-test "the whole report" with scenarios {
-  with_tool(() => {
-    expect run_command("study.csv --heights 0.6,0.2,0.40,0.4 --share 60") == CommandResult {
-      stdout: """
-        Recommendation: 0.4 mm in resin. It serves 2 of 3 volunteers.
-        That meets the goal in 99% of resamples.
-
-        The goal is to serve 60% of the volunteers, which takes 2 of 3.
-        Served means feeling the line 90% of the time, apart from guesses and slips.
-        The workshop can make 0.2 mm, 0.4 mm, 0.6 mm.
-        A range is the middle 90% of 1000 resamples of the trials, with seed 1.
-
-        Materials, best first
-        resin: 0.4 mm, which serves 2 of 3 volunteers.
-          That meets the goal in 99% of resamples.
-          The goal takes 0.205 mm. Range 0.2 mm to 0.302 mm.
-        paper: none. The tallest height, 0.6 mm, serves 1 of 3 volunteers.
-          Too few reached reliable detection for any height to do. Not reached in nearly all resamples.
-          Counted as not served because they didn't try it: 1.
-          Takes a taller line than resin in 99% of resamples, and a lower one in 0%.
-
-        Lowest reliable height for each volunteer in resin
-        Ann: 0.2 mm, the lowest that they tried.
-          Range 0.2 mm to 0.2 mm. 20 of 20 right, at 0.2 mm.
-        Bob: 0.205 mm. Feels 0.119 mm half the time, and slips on 1% of trials.
-          Range 0.137 mm to 0.302 mm. 30 of 40 right, from 0.1 mm to 0.4 mm.
-        Cy: not served, never reached reliable detection.
-          Not reached in nearly all resamples. 10 of 20 right, at 1 mm.
-
-        Lowest reliable height for each volunteer in paper
-        Ann: 0.5 mm, the lowest that they tried.
-          Range 0.5 mm to 0.5 mm. 20 of 20 right, at 0.5 mm.
-        Bob: not served, too few right answers to rule out luck.
-          Not reached in nearly all resamples. 1 of 1 right, at 1 mm.
-        Cy: not served, didn't try it.
-
-        """,
-    }
-  })
+fn printed_by(result: CommandResult) -> Text {
+  expect result == CommandResult { exit_code: 0, stdout: result.stdout, stderr: "" }
+  result.stdout
 }
 
-test "a report on three materials, with every option changed" with scenarios {
-  // Ann's answers on wood are only just good enough, so many resamples leave her unserved.
-  study = trials_header
-    + rows_never_missing("Ann", "resin", 0.2)
-    + "Ann,wood,0.6,3,yes\n".repeat(18)
-    + "Ann,wood,0.6,3,no\n".repeat(2)
-    + rows_never_missing("Ann", "paper", 0.8)
-    + rows_guessing("\"B\nob\"", "resin")
-    + rows_guessing("Cy", "resin")
+// These three expect the command to succeed, with no message.
+pub fn report_for(arguments: Str, input: Str = "") -> Text {
+  printed_by(run_command(arguments, input: input))
+}
 
-  with_tool(() => {
-    arguments = "- --heights 0.2,0.6,0.8 --share 33 --reliability 85 --resamples 50 --seed 7"
-    expect run_command(arguments, input: study).stdout == """
-      Recommendation: 0.2 mm in resin. It serves 1 of 3 volunteers.
-      That meets the goal in 100% of resamples.
+pub fn report_with_list(list: Str, study: Str, options: Str = "") -> Text {
+  printed_by(run_with_list(list, study, options))
+}
 
-      The goal is to serve 33% of the volunteers, which takes 1 of 3.
-      Served means feeling the line 85% of the time, apart from guesses and slips.
-      The workshop can make 0.2 mm, 0.6 mm, 0.8 mm.
-      A range is the middle 90% of 50 resamples of the trials, with seed 7.
+pub fn first_line(arguments: Str, input: Str = "") -> Text {
+  report_for(arguments, input).lines()[0]
+}
 
-      Materials, best first
-      resin: 0.2 mm, which serves 1 of 3 volunteers.
-        That meets the goal in 100% of resamples.
-        The goal takes 0.2 mm. Range 0.2 mm to 0.2 mm.
-      wood: 0.6 mm, which serves 1 of 3 volunteers.
-        That meets the goal in 64% of resamples. No available height in this material gets to 95%.
-        The goal takes 0.6 mm. Range 0.6 mm to not reached.
-        Counted as not served because they didn't try it: 2.
-        Takes a taller line than resin in 100% of resamples, and a lower one in 0%.
-      paper: 0.8 mm, which serves 1 of 3 volunteers.
-        That meets the goal in 100% of resamples.
-        The goal takes 0.8 mm. Range 0.8 mm to 0.8 mm.
-        Counted as not served because they didn't try it: 2.
-        Takes a taller line than resin in 100% of resamples, and a lower one in 0%.
-
-      Lowest reliable height for each volunteer in resin
-      Ann: 0.2 mm, the lowest that they tried.
-        Range 0.2 mm to 0.2 mm. 20 of 20 right, at 0.2 mm.
-      B\u{fffd}ob: not served, never reached reliable detection.
-        Not reached in nearly all resamples. 10 of 20 right, at 1 mm.
-      Cy: not served, never reached reliable detection.
-        Not reached in nearly all resamples. 10 of 20 right, at 1 mm.
-
-      Lowest reliable height for each volunteer in wood
-      Ann: 0.6 mm, the lowest that they tried.
-        Range 0.6 mm to not reached. 18 of 20 right, at 0.6 mm.
-      B\u{fffd}ob: not served, didn't try it.
-      Cy: not served, didn't try it.
-
-      Lowest reliable height for each volunteer in paper
-      Ann: 0.8 mm, the lowest that they tried.
-        Range 0.8 mm to 0.8 mm. 20 of 20 right, at 0.8 mm.
-      B\u{fffd}ob: not served, didn't try it.
-      Cy: not served, didn't try it.
-
-      """
-  })
+pub fn refusal(message: Str) -> CommandResult {
+  CommandResult { exit_code: 2, stderr: "touch-threshold: {message}\n" }
 }
 
 test "by default, 80% of the volunteers have to be served" with scenarios {
@@ -209,15 +130,6 @@ test "a percentage is out of as many resamples as were asked for" with scenarios
       percent = line.trim_prefix("That meets the goal in ").cut('%').0.to_int() else panic("{line}")
       expect 0 < percent < 100 and percent % step == 0
     }
-  })
-}
-
-test "trials can come from standard input, and a name can't break a line" with scenarios {
-  with_tool(() => {
-    expect first_line(
-      "- --heights 1",
-      trials_header + rows_never_missing("Ann", "\"re\nsin\"", 0.5),
-    ) == "Recommendation: 1 mm in re\u{fffd}sin. It serves 1 of 1 volunteer."
   })
 }
 
@@ -356,17 +268,6 @@ test "nobody is said to feel a line half the time that's lower than any they tri
   })
 }
 
-// Every number in the text that's followed by "mm".
-fn printed_heights(text: Str) -> List<F64> {
-  words = text.words().list()
-  var heights = List<F64>()
-  for i in 1..words.size {
-    if words[i].starts_with("mm") { heights.push(words[i - 1].to_float() else panic("{text}")) }
-  }
-
-  heights
-}
-
 test "every height that's printed for a volunteer is among those that they tried" with scenarios {
   with_tool(() => {
     var rng = random.new(1), served = 0
@@ -501,268 +402,6 @@ test "all that's said of a range follows from its printed figures" with scenario
   })
 }
 
-test "a failed line that counts as serving someone is warned of" with scenarios {
-  with_tool(() => {
-    study = trials_header + rows_answering("Ann", "resin", answers(4, [(0.1, 60, 0), (0.8, 2, 6)]))
-    arguments = "- --heights 0.8"
-    expect run_command(arguments, input: study) == CommandResult {
-      stdout: """
-        Recommendation: 0.8 mm in resin. It serves 1 of 1 volunteer.
-        That meets the goal in 85% of resamples. No available height in this material gets to 95%.
-        Warning: Ann missed 6 of 8 trials at 0.8 mm in resin, a height that counts as serving them.
-
-        The goal is to serve 80% of the volunteers, which takes 1 of 1.
-        Served means feeling the line 90% of the time, apart from guesses and slips.
-        The workshop can make 0.8 mm.
-        A range is the middle 90% of 1000 resamples of the trials, with seed 1.
-
-        Materials, best first
-        resin: 0.8 mm, which serves 1 of 1 volunteer.
-          That meets the goal in 85% of resamples. No available height in this material gets to 95%.
-          The goal takes 0.1 mm. Range 0.1 mm to not reached.
-
-        Lowest reliable height for each volunteer in resin
-        Ann: 0.1 mm, the lowest that they tried.
-          Range 0.1 mm to not reached. 62 of 68 right, from 0.1 mm to 0.8 mm.
-
-        """,
-    }
-  })
-}
-
-test "3 misses in 6 get a warning, and 2 in 4 or 3 in 7 don't" with scenarios {
-  with_tool(() => {
-    study = trials_header
-      + rows_answering("Ann", "resin", answers(4, [(0.2, 40, 0), (0.8, 3, 3)]))
-      + rows_answering("Bo", "resin", answers(4, [(0.2, 40, 0), (0.8, 2, 2)]))
-      + rows_answering("Cy", "resin", answers(4, [(0.2, 40, 0), (0.8, 4, 3)]))
-    arguments = "- --heights 0.2,0.8 --resamples 100"
-    expect run_command(arguments, input: study) == CommandResult {
-      stdout: """
-        Recommendation: 0.2 mm in resin. It serves 3 of 3 volunteers.
-        That meets the goal in 88% of resamples. No available height in this material gets to 95%.
-        Warning: Ann missed 3 of 6 trials at 0.8 mm in resin, a height that counts as serving them.
-
-        The goal is to serve 80% of the volunteers, which takes 3 of 3.
-        Served means feeling the line 90% of the time, apart from guesses and slips.
-        The workshop can make 0.2 mm, 0.8 mm.
-        A range is the middle 90% of 100 resamples of the trials, with seed 1.
-
-        Materials, best first
-        resin: 0.2 mm, which serves 3 of 3 volunteers.
-          That meets the goal in 88% of resamples. No available height in this material gets to 95%.
-          The goal takes 0.2 mm. Range 0.2 mm to not reached.
-
-        Lowest reliable height for each volunteer in resin
-        Ann: 0.2 mm, the lowest that they tried.
-          Range 0.2 mm to not reached. 43 of 46 right, from 0.2 mm to 0.8 mm.
-        Bo: 0.2 mm, the lowest that they tried.
-          Range 0.2 mm to 0.2 mm. 42 of 44 right, from 0.2 mm to 0.8 mm.
-        Cy: 0.2 mm, the lowest that they tried.
-          Range 0.2 mm to 0.2 mm. 44 of 47 right, from 0.2 mm to 0.8 mm.
-
-        """,
-    }
-  })
-}
-
-test "a warning counts all numbers of tiles, even at a height that can't be made" with scenarios {
-  with_tool(() => {
-    study = trials_header
-      + rows_answering("Ann", "resin", answers(4, [(0.2, 40, 0), (0.6, 1, 2)]))
-      + rows_answering("Ann", "resin", answers(2, [(0.6, 1, 1)]))
-    arguments = "- --heights 0.3,0.5 --resamples 100"
-    expect run_command(arguments, input: study) == CommandResult {
-      stdout: """
-        Recommendation: 0.3 mm in resin. It serves 1 of 1 volunteer.
-        That meets the goal in 94% of resamples. No available height in this material gets to 95%.
-        Warning: Ann missed 3 of 5 trials at 0.6 mm in resin, a height that counts as serving them.
-
-        The goal is to serve 80% of the volunteers, which takes 1 of 1.
-        Served means feeling the line 90% of the time, apart from guesses and slips.
-        The workshop can make 0.3 mm, 0.5 mm.
-        A range is the middle 90% of 100 resamples of the trials, with seed 1.
-
-        Materials, best first
-        resin: 0.3 mm, which serves 1 of 1 volunteer.
-          That meets the goal in 94% of resamples. No available height in this material gets to 95%.
-          The goal takes 0.2 mm. Range 0.2 mm to not reached.
-
-        Lowest reliable height for each volunteer in resin
-        Ann: 0.2 mm, the lowest that they tried.
-          Range 0.2 mm to not reached. 42 of 45 right, from 0.2 mm to 0.6 mm.
-
-        """,
-    }
-  })
-}
-
-test "misses below a threshold, or with no threshold, get no warning" with scenarios {
-  with_tool(() => {
-    study = trials_header
-      + rows_answering("Ann", "resin", answers(4, [
-        (0.1, 2, 6),
-        (0.2, 3, 5),
-        (0.4, 8, 0),
-        (0.8, 8, 0),
-      ]))
-      + rows_answering("Bo", "resin", answers(4, [(0.4, 2, 6), (0.8, 1, 7)]))
-    arguments = "- --heights 0.4,0.8 --share 50 --resamples 100"
-    expect run_command(arguments, input: study) == CommandResult {
-      stdout: """
-        Recommendation: 0.4 mm in resin. It serves 1 of 2 volunteers.
-        That meets the goal in 74% of resamples. To get to 95%, use 0.8 mm.
-
-        The goal is to serve 50% of the volunteers, which takes 1 of 2.
-        Served means feeling the line 90% of the time, apart from guesses and slips.
-        The workshop can make 0.4 mm, 0.8 mm.
-        A range is the middle 90% of 100 resamples of the trials, with seed 1.
-
-        Materials, best first
-        resin: 0.4 mm, which serves 1 of 2 volunteers.
-          That meets the goal in 74% of resamples. To get to 95%, use 0.8 mm.
-          The goal takes 0.365 mm. Range 0.284 mm to 0.47 mm.
-
-        Lowest reliable height for each volunteer in resin
-        Ann: 0.365 mm. Feels 0.244 mm half the time, and slips on 2% of trials.
-          Range 0.284 mm to 0.47 mm. 21 of 32 right, from 0.1 mm to 0.8 mm.
-        Bo: not served, never reached reliable detection.
-          Not reached in nearly all resamples. 3 of 16 right, from 0.4 mm to 0.8 mm.
-
-        """,
-    }
-  })
-}
-
-test "warnings go by material, volunteer and height, even with no recommendation" with scenarios {
-  with_tool(() => {
-    study = trials_header
-      + rows_answering("Bo", "resin", answers(4, [(0.2, 40, 0), (0.4, 0, 3)]))
-      + rows_answering(
-        "Ann",
-        "resin",
-        answers(4, [(0.2, 60, 0), (0.6, 0, 3), (0.8, 1, 3)]).reversed(),
-      )
-      + rows_answering("Cy", "resin", answers(4, [(0.8, 2, 6)]))
-      + rows_answering("Ann", "paper", answers(4, [(0.3, 40, 0), (0.5, 1, 3)]))
-    arguments = "- --heights 0.4,0.8 --share 100 --resamples 100"
-    expect run_command(arguments, input: study) == CommandResult {
-      stdout: """
-        Recommendation: none. No height that the workshop can make serves enough volunteers.
-        Warning: Ann missed 3 of 3 trials at 0.6 mm in resin, a height that counts as serving them.
-        Warning: Ann missed 3 of 4 trials at 0.8 mm in resin, a height that counts as serving them.
-        Warning: Bo missed 3 of 3 trials at 0.4 mm in resin, a height that counts as serving them.
-        Warning: Ann missed 3 of 4 trials at 0.5 mm in paper, a height that counts as serving them.
-
-        The goal is to serve 100% of the volunteers, which takes 3 of 3.
-        Served means feeling the line 90% of the time, apart from guesses and slips.
-        The workshop can make 0.4 mm, 0.8 mm.
-        A range is the middle 90% of 100 resamples of the trials, with seed 1.
-
-        Materials, best first
-        resin: none. The tallest height, 0.8 mm, serves 2 of 3 volunteers.
-          Too few reached reliable detection for any height to do. Not reached in nearly all resamples.
-        paper: none. The tallest height, 0.8 mm, serves 1 of 3 volunteers.
-          Too few reached reliable detection for any height to do. Not reached in nearly all resamples.
-          Counted as not served because they didn't try it: 2.
-          Takes a taller line than resin in 0% of resamples, and a lower one in 0%.
-
-        Lowest reliable height for each volunteer in resin
-        Ann: 0.2 mm, the lowest that they tried.
-          Range 0.2 mm to not reached. 61 of 67 right, from 0.2 mm to 0.8 mm.
-        Bo: 0.2 mm, the lowest that they tried.
-          Range 0.2 mm to not reached. 40 of 43 right, from 0.2 mm to 0.4 mm.
-        Cy: not served, never reached reliable detection.
-          Not reached in nearly all resamples. 2 of 8 right, at 0.8 mm.
-
-        Lowest reliable height for each volunteer in paper
-        Ann: 0.3 mm, the lowest that they tried.
-          Range 0.3 mm to not reached. 41 of 44 right, from 0.3 mm to 0.5 mm.
-        Bo: not served, didn't try it.
-        Cy: not served, didn't try it.
-
-        """,
-    }
-  })
-}
-
-test "a warning writes names and heights as the rest of the report does" with scenarios {
-  with_tool(() => {
-    study = trials_header
-      + "\"A\nnn\",\"Re\tsin\",0.1,4,yes\n".repeat(60)
-      + "\"a\nnn\",\"re\tsin\",0.30,4,no\n".repeat(2)
-      + "\"a\nnn\",\"re\tsin\",0.30000000000000004,4,no\n"
-    expect run_command("- --heights 1 --resamples 20", input: study).stdout.lines()[2]
-      == "Warning: A\u{fffd}nn missed 3 of 3 trials at 0.3 mm in Re\u{fffd}sin, "
-        + "a height that counts as serving them."
-  })
-}
-
-// The rule for warnings, by counting the file's rows. The thresholds, and the order of the
-// materials and the volunteers, are read from the rest of the report.
-fn plain_warnings(study: Str, printed: Str) -> List<Text> {
-  var expected = List<Text>()
-  paragraphs = printed.split_text("Lowest reliable height for each volunteer in ").list()
-  for paragraph in paragraphs[1..] {
-    material = paragraph.lines()[0]
-    for line in paragraph.lines() {
-      (name, some(finding)) = line.cut(':') else continue
-      threshold_mm = printed_heights(finding).first() else continue
-      for mm in simulated.ladder {
-        rows = study.lines().filter(row => row.starts_with("{name},{material},{mm},"))
-        missed = rows.count(row => row.ends_with(",no"))
-        if F64(mm) >= threshold_mm and missed >= 3 and missed >= rows.size - missed {
-          expected.push(
-            "Warning: {name} missed {missed} of {rows.size} trials at {F64(mm)} mm in {material}, "
-              + "a height that counts as serving them."
-          )
-        }
-      }
-    }
-  }
-
-  expected
-}
-
-test "the printed warnings are those that the file's rows call for, on any panel" with scenarios {
-  with_tool(() => {
-    var rng = random.new(1), warned = 0
-    for _ in 0..40 {
-      var rows = List<Text>()
-      for material in ["paper", "resin"] {
-        for name in ["Ann", "bo", "Cy"] {
-          person = Person { half_mm: 0.02 + 0.1 * rng.float() }
-          for tiles in [3, 4] {
-            if rng.chance(0.3) { continue }
-            session = person.uneven_session(tiles, 0.25, edit rng)
-            for row in rows_answering(name, material, session).lines() { rows.push(row) }
-          }
-        }
-      }
-
-      rng.shuffle(edit rows)
-      study = trials_header + rows.join("\n")
-      goal = "--heights 0.2,0.5 --share {rng.between(1, 100)} --reliability {rng.between(50, 90)}"
-      result = run_command("- {goal} --resamples 20", input: study)
-      expect result.exit_code == 0 and result.stderr == ""
-
-      expected = plain_warnings(study, result.stdout)
-      opening = result.stdout.cut_text("\n\n").0.lines().map(line => "{line}")
-      answer_size = if opening[0] == no_recommendation { 1 } else { 2 }
-      expect opening[answer_size..] == expected
-      expect result.stdout.count("Warning") == expected.size
-      if not expected.is_empty() { warned += 1 }
-    }
-
-    expect 10 < warned < 35
-  })
-}
-
-fn run_with_list(list: Str, study: Str, options: Str = "") -> CommandResult {
-  write_file("lines.csv", list)
-  run_command("- --workshop lines.csv {options}", input: study)
-}
-
 // Eight trials with four tiles at each height from 0.1 mm up, of which so many were right.
 fn out_of_eight(volunteer: Str, material: Str, right: [Size]) -> Text {
   tried: List<Height> = [0.1, 0.2, 0.4, 0.8]
@@ -801,10 +440,6 @@ test "each listed material has a line, with its spelling from the trials" with s
       "In Wood, the workshop can make 2 mm.",
     ]
   })
-}
-
-fn refusal(message: Str) -> CommandResult {
-  CommandResult { exit_code: 2, stderr: "touch-threshold: {message}\n" }
 }
 
 test "exactly one option gives the heights, and only one file is standard input" with scenarios {
@@ -1289,8 +924,6 @@ test "any list gets the offers that its lines would one by one, and moves no ran
   })
 }
 
-const tenths = "0.2,0.3,0.4,0.5,0.6,0.7,0.8,0.9,1"
-
 test "wear raises the recommendation and the safer height" with scenarios {
   with_tool(() => {
     study = trials_header + resin_rows
@@ -1452,36 +1085,6 @@ test "with no recommendation, the tallest line is counted once worn" with scenar
   })
 }
 
-test "a warning is of the fresh tile, whatever the wear" with scenarios {
-  with_tool(() => {
-    ann = answers(4, [(0.2, 40, 0), (0.25, 3, 3), (0.4, 16, 0)])
-    study = trials_header + rows_answering("Ann", "resin", ann)
-    expect run_command("- --heights {tenths} --wear 0.1", input: study) == CommandResult {
-      stdout: """
-        Recommendation: 0.3 mm in resin. It serves 1 of 1 volunteer.
-        That meets the goal in 83% of resamples. To get to 95%, use 0.4 mm.
-        Warning: Ann missed 3 of 6 trials at 0.25 mm in resin, a height that counts as serving them.
-
-        The goal is to serve 80% of the volunteers, which takes 1 of 1.
-        Served means feeling the line 90% of the time, apart from guesses and slips.
-        The lines on offer allow for 0.1 mm of wear.
-        The workshop can make 0.2 mm, 0.3 mm, 0.4 mm, 0.5 mm, 0.6 mm, 0.7 mm, 0.8 mm, 0.9 mm, 1 mm.
-        A range is the middle 90% of 1000 resamples of the trials, with seed 1.
-
-        Materials, best first
-        resin: 0.3 mm, which serves 1 of 1 volunteer.
-          That meets the goal in 83% of resamples. To get to 95%, use 0.4 mm.
-          The goal takes 0.2 mm. Range 0.2 mm to 0.243 mm.
-
-        Lowest reliable height for each volunteer in resin
-        Ann: 0.2 mm, the lowest that they tried.
-          Range 0.2 mm to 0.243 mm. 59 of 62 right, from 0.2 mm to 0.4 mm.
-
-        """,
-    }
-  })
-}
-
 test "a wear that isn't a number from 0 up, with up to six places, is refused" with scenarios {
   with_tool(() => {
     study = trials_header + "Ann,resin,0.2,4,yes\n".repeat(8)
@@ -1551,10 +1154,6 @@ test "with wear, each line is offered as a fresh one that much lower would be" w
   })
 }
 
-fn sorted_lines(printed: Str, start: Str) -> List<Text> {
-  printed.lines().filter(line => line.starts_with(start)).map(line => "{line}").sorted()
-}
-
 fn best_material(printed: Str) -> Text {
   ranking = printed.cut_text("Materials, best first\n").1 else panic("there's a ranking")
   ranking.cut(':').0
@@ -1583,9 +1182,10 @@ test "more wear never lowers the answer, or changes what fingers felt" with scen
         last_mm = mm
 
         expect measurements_in(worn) == measurements_in(fresh)
-        expect sorted_lines(worn, "Warning") == sorted_lines(fresh, "Warning")
+        expect lines_starting(worn, "Warning").sorted() == lines_starting(fresh, "Warning").sorted()
         if best_material(worn) == best_material(fresh) {
-          expect sorted_lines(worn, "  Takes") == sorted_lines(fresh, "  Takes")
+          expect lines_starting(worn, "  Takes").sorted()
+            == lines_starting(fresh, "  Takes").sorted()
         } else {
           reranked += 1
         }
@@ -1595,8 +1195,6 @@ test "more wear never lowers the answer, or changes what fingers felt" with scen
     expect 10 < reranked < 70
   })
 }
-
-const six_heights = "0.2,0.3,0.4,0.5,0.6,0.8"
 
 test "a miss on a low line doesn't lower the recommendation" with scenarios {
   with_tool(() => {
