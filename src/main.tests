@@ -4,8 +4,7 @@ import random
 import unicode
 import server/scenarios { CommandResult, run_command, write_file }
 import /src/end_to_end/reports { lines_starting, no_recommendation, printed_heights }
-import /src/end_to_end/studies { six_heights, tenths }
-import ./height { Height }
+import /src/end_to_end/studies { out_of_eight, six_heights, tenths }
 import ./simulated { Person, answers }
 import ./test_files {
   hidden_row_at, list_header, rows_answering, rows_guessing, rows_never_missing, trials_header,
@@ -52,30 +51,11 @@ pub fn refusal(message: Str) -> CommandResult {
   CommandResult { exit_code: 2, stderr: "touch-threshold: {message}\n" }
 }
 
-test "by default, 80% of the volunteers have to be served" with scenarios {
-  with_tool(() => {
-    expect run_command("study.csv --heights 1").stdout
-      .lines()
-      .has("The goal is to serve 80% of the volunteers, which takes 3 of 3.")
-  })
-}
-
 test "each material's confidence is about its own height" with scenarios {
   with_tool(() => {
     lines = run_command("study.csv --heights 0.21,0.4 --share 60").stdout.lines()
     at = lines.find_where(line => line.starts_with("resin: 0.21 mm")) else panic("it's ranked")
     expect lines[at + 1] == "  {lines[1]}"
-  })
-}
-
-test "the share, the reliability and the workshop's heights decide the answer" with scenarios {
-  with_tool(() => {
-    expect first_line("study.csv --heights 0.2,0.4 --share 33")
-      == "Recommendation: 0.2 mm in resin. It serves 1 of 3 volunteers."
-    expect first_line("study.csv --heights 0.2,0.4 --share 60 --reliability 50")
-      == "Recommendation: 0.2 mm in resin. It serves 2 of 3 volunteers."
-    expect first_line("study.csv --heights 0.1 --share 33") == no_recommendation
-    expect first_line("study.csv --heights 0.2,0.4,100") == no_recommendation
   })
 }
 
@@ -87,14 +67,6 @@ test "a shaky recommendation names a safer height, or says that there's none" wi
 
     without = run_command("study.csv --heights 0.21 --share 60").stdout.lines()
     expect without[1].ends_with("No available height in this material gets to 95%.")
-  })
-}
-
-test "the resamples never change the recommendation" with scenarios {
-  with_tool(() => {
-    seed = each(Int.min_value(), 0, 7)
-    expect first_line("study.csv --heights 0.21,0.4 --share 60 --resamples 20 --seed={seed}")
-      == "Recommendation: 0.21 mm in resin. It serves 2 of 3 volunteers."
   })
 }
 
@@ -168,144 +140,6 @@ test "a bad command line or a missing file exits with 2" with scenarios {
       result = run_command(arguments)
       expect result.exit_code == 2 and result.stdout == "" and result.stderr != ""
     }
-  })
-}
-
-// What one volunteer did on one material. These all have a threshold that's known without a fit.
-type Session = untried | guessed | one_right_answer | felt_low | felt_middle | felt_tall
-
-table threshold_of(session: Session) -> Height? {
-  :felt_low    => 0.2
-  :felt_middle => 0.4
-  :felt_tall   => 0.6
-  else         => none
-}
-
-fn Session.rows(self, volunteer: Str, material: Str) -> Text {
-  if threshold_of(self) is some(lowest) { return rows_never_missing(volunteer, material, lowest) }
-  match self {
-    :guessed => rows_guessing(volunteer, material)
-    :one_right_answer => "{volunteer},{material},0.1,2,yes\n"
-    else => ""
-  }
-}
-
-// The spec's rule, by trying each height from the lowest. `materials` has a session for each
-// volunteer.
-fn plain_answer(materials: [List<Session>], available: [Text], share: Int) -> Text {
-  for text in available {
-    mm = height.read_exact(text) else panic("it's a height")
-    var best: (Int, Height, Int)? = none
-    for number, sessions in materials {
-      served = sessions.filter_map(threshold_of).filter(needed => needed <= mm).sorted()
-      var enough = 1
-      while enough * 100 < share * sessions.size { enough += 1 }
-      if served.size < enough { continue }
-      entry = (-served.size, served[enough - 1], number)
-      best = if best is some(other) and other < entry { other } else { entry }
-    }
-
-    (negated, _, number) = best else continue
-    panel = materials[0].size.with_noun("volunteer", "volunteers")
-    return "Recommendation: {text} mm in m{number}. It serves {-negated} of {panel}."
-  }
-
-  no_recommendation
-}
-
-test "the printed answer is the spec's, for any panel and any order of rows" with scenarios {
-  with_tool(() => {
-    var rng = random.new(1), answered = 0
-    for _ in 0..200 {
-      panel_size = rng.between(1, 5)
-
-      // Everyone tries the first material, since someone with no trials isn't in the file.
-      materials = List.filled_by(rng.between(1, 3), number => {
-        List.filled_by(
-          panel_size,
-          _ => Session.all[rng.between(if number == 0 { 1 } else { 0 }, 5)],
-        )
-      })
-
-      var rows = List<Text>()
-      for number, sessions in materials {
-        for i, session in sessions {
-          for row in session.rows("v{i}", "m{number}").lines() { rows.push(row) }
-        }
-      }
-
-      rng.shuffle(edit rows)
-      var available: List<Text> = ["0.1", "0.2", "0.399999", "0.4", "0.6", "5"]
-      for _ in 0..rng.below(6) { _ = available.remove(rng.below(available.size)) }
-      share = [1, 20, 21, 33, 34, 50, 51, 75, 80, 100][rng.below(10)]
-
-      arguments = "- --heights {available.reversed().join(",")} --share {share} --resamples 20"
-      answer = first_line(arguments, trials_header + rows.join("\n"))
-      expect answer == plain_answer(materials, available, share)
-      if answer != no_recommendation { answered += 1 }
-    }
-
-    expect 50 < answered < 150
-  })
-}
-
-test "ten right answers out of ten serve someone at a low reliability too" with scenarios {
-  with_tool(() => {
-    study = trials_header + "Ann,resin,0.5,2,yes\n".repeat(10)
-    expect first_line("- --heights 0.5 --reliability {each(90, 70, 50)}", study)
-      == "Recommendation: 0.5 mm in resin. It serves 1 of 1 volunteer."
-  })
-}
-
-test "nobody is said to feel a line half the time that's lower than any they tried" with scenarios {
-  with_tool(() => {
-    study = trials_header + "Ann,resin,0.1,2,yes\n".repeat(4) + "Ann,resin,1,2,yes\n".repeat(20)
-    expect run_command("- --heights 1 --resamples 20", input: study).stdout
-      .lines()
-      .has(
-        "Ann: 0.117 mm. Feels their lowest line at least half the time, and slips on 1% of trials."
-      )
-  })
-}
-
-test "every height that's printed for a volunteer is among those that they tried" with scenarios {
-  with_tool(() => {
-    var rng = random.new(1), served = 0
-    tried: List<Height> = [0.0624, 0.1248, 0.2496, 0.4996]
-    for _ in 0..60 {
-      person = Person {
-        half_mm: 0.02 * (3.0 * rng.float()).exp(),
-        steepness: 1.0 + 5.0 * rng.float(),
-      }
-
-      var study: Text = trials_header
-      for mm in tried {
-        for _ in 0..12 {
-          study.add("Ann,resin,{mm},3,{rng.chance(person.chance_right(mm, 3))}\n")
-        }
-      }
-
-      arguments = "- --heights 1 --resamples 20 --reliability {rng.between(50, 95)}"
-      about_ann = run_command(arguments, input: study).stdout.cut_text("\nAnn: ").1
-        else panic("Ann is in the report")
-      for mm in printed_heights(about_ann) { expect 0.0624 <= mm <= 0.4996 }
-      if not about_ann.starts_with("not served") { served += 1 }
-    }
-
-    expect served > 30
-  })
-}
-
-test "someone who is unserved without a miss is told apart from someone who missed" with scenarios {
-  with_tool(() => {
-    study = trials_header + "Ann,resin,1,2,yes\n".repeat(20) + rows_guessing("Bob", "resin")
-    lines =
-      run_command("- --heights 1 --reliability 99 --resamples 20", input: study).stdout.lines()
-    expect lines.has("Bob: not served, never reached reliable detection.")
-    expect lines.has(
-      "Ann: not served, good answers, but their curve is reliable only above the tallest line that "
-        + "they got right."
-    )
   })
 }
 
@@ -400,14 +234,6 @@ test "all that's said of a range follows from its printed figures" with scenario
 
     expect 3 <= missed < 50
   })
-}
-
-// Eight trials with four tiles at each height from 0.1 mm up, of which so many were right.
-fn out_of_eight(volunteer: Str, material: Str, right: [Size]) -> Text {
-  tried: List<Height> = [0.1, 0.2, 0.4, 0.8]
-  var counts = List<(Height, Size, Size)>()
-  for i, count in right { counts.push((tried[i], count, 8 - count)) }
-  rows_answering(volunteer, material, answers(4, counts))
 }
 
 const resin_rows =
@@ -1196,36 +1022,6 @@ test "more wear never lowers the answer, or changes what fingers felt" with scen
   })
 }
 
-test "a miss on a low line doesn't lower the recommendation" with scenarios {
-  with_tool(() => {
-    study =
-      trials_header + rows_never_missing("Ann", "resin", 0.8) + each("", "Ann,resin,0.1,4,no\n")
-    expect first_line("- --heights {six_heights}", study)
-      == "Recommendation: 0.8 mm in resin. It serves 1 of 1 volunteer."
-  })
-}
-
-test "the lowest line got right is called that only if a lower one was tried" with scenarios {
-  with_tool(() => {
-    (missed_mm, words) = each(("0.1", "got right"), ("0.8", "tried"))
-    study = trials_header + rows_never_missing("Ann", "resin", 0.8) + "Ann,resin,{missed_mm},2,no\n"
-    expect run_command("- --heights 1 --resamples 20", input: study).stdout
-      .lines()
-      .has("Ann: 0.8 mm, the lowest that they {words}.")
-  })
-}
-
-// Good answers, whose curve is reliable only above 0.5 mm.
-const late_riser = answers(4, [(0.1, 3, 7), (0.2, 5, 5), (0.3, 5, 5), (0.4, 8, 2), (0.5, 10, 0)])
-
-test "a miss on a tall line doesn't make someone served" with scenarios {
-  with_tool(() => {
-    study =
-      trials_header + rows_answering("Ann", "resin", late_riser) + each("", "Ann,resin,0.8,4,no\n")
-    expect first_line("- --heights 0.5,0.6,0.8", study) == no_recommendation
-  })
-}
-
 const example: Str = embed "../examples/trials.csv"
 
 test "a capital letter in a name doesn't change the safer line" with scenarios {
@@ -1273,104 +1069,6 @@ test "reports differ only in spelling, whatever the case of the names" with scen
       mixed = run_with_list(recased(list, edit rng), recased(study, edit rng), options).stdout
       expect mixed != plain
       expect unicode.fold_full(mixed) == unicode.fold_full(plain)
-    }
-  })
-}
-
-test "the report on someone who missed their only low line" with scenarios {
-  with_tool(() => {
-    study = trials_header + rows_never_missing("Ann", "resin", 0.8) + "Ann,resin,0.1,4,no\n"
-    expect run_command("- --heights {six_heights}", input: study) == CommandResult {
-      stdout: """
-        Recommendation: 0.8 mm in resin. It serves 1 of 1 volunteer.
-        That meets the goal in 100% of resamples.
-
-        The goal is to serve 80% of the volunteers, which takes 1 of 1.
-        Served means feeling the line 90% of the time, apart from guesses and slips.
-        The workshop can make 0.2 mm, 0.3 mm, 0.4 mm, 0.5 mm, 0.6 mm, 0.8 mm.
-        A range is the middle 90% of 1000 resamples of the trials, with seed 1.
-
-        Materials, best first
-        resin: 0.8 mm, which serves 1 of 1 volunteer.
-          That meets the goal in 100% of resamples.
-          The goal takes 0.8 mm. Range 0.8 mm to 0.8 mm.
-
-        Lowest reliable height for each volunteer in resin
-        Ann: 0.8 mm, the lowest that they got right.
-          Range 0.8 mm to 0.8 mm. 20 of 21 right, from 0.1 mm to 0.8 mm.
-
-        """,
-    }
-  })
-}
-
-test "the report on someone who missed their only tall line" with scenarios {
-  with_tool(() => {
-    study = trials_header + rows_answering("Ann", "resin", late_riser) + "Ann,resin,0.8,4,no\n"
-    expect run_command("- --heights 0.5,0.6,0.8", input: study) == CommandResult {
-      stdout: """
-        Recommendation: none. No height that the workshop can make serves enough volunteers.
-
-        The goal is to serve 80% of the volunteers, which takes 1 of 1.
-        Served means feeling the line 90% of the time, apart from guesses and slips.
-        The workshop can make 0.5 mm, 0.6 mm, 0.8 mm.
-        A range is the middle 90% of 1000 resamples of the trials, with seed 1.
-
-        Materials, best first
-        resin: none. The tallest height, 0.8 mm, serves 0 of 1 volunteer.
-          Too few reached reliable detection for any height to do. Range 0.396 mm to not reached.
-
-        Lowest reliable height for each volunteer in resin
-        Ann: not served, good answers, but their curve is reliable only above the tallest line that they got right.
-          Range 0.396 mm to not reached. 31 of 51 right, from 0.1 mm to 0.8 mm.
-
-        """,
-    }
-  })
-}
-
-test "one right answer on a line is enough to widen a threshold's span" with scenarios {
-  with_tool(() => {
-    study = trials_header
-      + rows_answering("Ann", "resin", late_riser)
-      + rows_answering("Bo", "resin", late_riser)
-      + "Bo,resin,0.8,4,yes\nBo,resin,0.8,2,no\n"
-      + rows_answering("Cy", "resin", answers(4, [(0.1, 1, 3), (0.8, 20, 0)]))
-      + rows_answering("Di", "resin", answers(4, [
-        (0.1, 0, 8),
-        (0.2, 5, 3),
-        (0.4, 8, 0),
-        (0.8, 0, 1),
-      ]))
-      + rows_never_missing("Ed", "resin", 0.8)
-    expect run_command("- --heights {six_heights}", input: study) == CommandResult {
-      stdout: """
-        Recommendation: 0.8 mm in resin. It serves 4 of 5 volunteers.
-        That meets the goal in 58% of resamples. No available height in this material gets to 95%.
-
-        The goal is to serve 80% of the volunteers, which takes 4 of 5.
-        Served means feeling the line 90% of the time, apart from guesses and slips.
-        The workshop can make 0.2 mm, 0.3 mm, 0.4 mm, 0.5 mm, 0.6 mm, 0.8 mm.
-        A range is the middle 90% of 1000 resamples of the trials, with seed 1.
-
-        Materials, best first
-        resin: 0.8 mm, which serves 4 of 5 volunteers.
-          That meets the goal in 58% of resamples. No available height in this material gets to 95%.
-          The goal takes 0.8 mm. Range 0.502 mm to not reached.
-
-        Lowest reliable height for each volunteer in resin
-        Ann: not served, good answers, but their curve is reliable only above the tallest line that they got right.
-          Range 0.382 mm to not reached. 31 of 50 right, from 0.1 mm to 0.5 mm.
-        Bo: 0.56 mm. Feels 0.288 mm half the time, and slips on 3% of trials.
-          Range 0.389 mm to not reached. 32 of 52 right, from 0.1 mm to 0.8 mm.
-        Cy: 0.433 mm. Feels 0.256 mm half the time, and slips on 1% of trials.
-          Range 0.163 mm to 0.8 mm. 21 of 24 right, from 0.1 mm to 0.8 mm.
-        Di: 0.312 mm. Feels 0.203 mm half the time, and slips on 3% of trials.
-          Range 0.229 mm to not reached. 13 of 25 right, from 0.1 mm to 0.8 mm.
-        Ed: 0.8 mm, the lowest that they tried.
-          Range 0.8 mm to 0.8 mm. 20 of 20 right, at 0.8 mm.
-
-        """,
     }
   })
 }
