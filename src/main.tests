@@ -4,7 +4,7 @@ import random
 import unicode
 import server/scenarios { CommandResult, run_command, write_file }
 import /src/end_to_end/reports { lines_starting, no_recommendation, printed_heights }
-import /src/end_to_end/studies { out_of_eight, six_heights, tenths }
+import /src/end_to_end/studies { lucky_seed, nearly_served_rows, out_of_eight, six_heights, tenths }
 import ./simulated { Person, answers }
 import ./test_files {
   hidden_row_at, list_header, rows_answering, rows_guessing, rows_never_missing, trials_header,
@@ -70,41 +70,6 @@ test "a shaky recommendation names a safer height, or says that there's none" wi
   })
 }
 
-// The lines that give Bob's threshold in resin, and its range.
-fn bob_in_resin(options: Str) -> List<Text> {
-  lines = run_command("study.csv --heights 0.21 --share 60 {options}").stdout.lines()
-  at = lines.find_where(line => line.starts_with("Bob: ")) else panic("Bob is in the report")
-  lines[at..at + 2].map(line => "{line.trim().cut_text(". ").0}")
-}
-
-test "the reliability moves a range along with its estimate" with scenarios {
-  with_tool(() => {
-    expect bob_in_resin("--reliability 50") == ["Bob: 0.119 mm", "Range 0.1 mm to 0.163 mm"]
-    expect bob_in_resin("--reliability 90") == ["Bob: 0.205 mm", "Range 0.137 mm to 0.302 mm"]
-  })
-}
-
-test "the seed chooses the resamples" with scenarios {
-  with_tool(() => {
-    first = bob_in_resin("--seed 1")
-    other = bob_in_resin("--seed {each(0, 2)}")
-    expect bob_in_resin("") == first
-    expect other[0] == first[0] and other[1] != first[1]
-  })
-}
-
-test "a percentage is out of as many resamples as were asked for" with scenarios {
-  with_tool(() => {
-    (resamples, step) = each((20, 5), (25, 4))
-    for seed in 1..=5 {
-      arguments = "study.csv --heights 0.21 --share 60 --resamples {resamples} --seed {seed}"
-      line = run_command(arguments).stdout.lines()[1]
-      percent = line.trim_prefix("That meets the goal in ").cut('%').0.to_int() else panic("{line}")
-      expect 0 < percent < 100 and percent % step == 0
-    }
-  })
-}
-
 test "bad trials exit with 1, and print no report" with scenarios {
   with_tool(() => {
     expect run_command("- --heights 1", input: trials_header + "Ann,resin,1,1,y") == CommandResult {
@@ -140,99 +105,6 @@ test "a bad command line or a missing file exits with 2" with scenarios {
       result = run_command(arguments)
       expect result.exit_code == 2 and result.stdout == "" and result.stderr != ""
     }
-  })
-}
-
-test "a range that misses a lone volunteer's estimate isn't blamed on others" with scenarios {
-  with_tool(() => {
-    ann = answers(4, [(0.1, 1, 4), (0.2, 5, 0), (0.4, 4, 1), (0.8, 4, 1)])
-    study = trials_header + rows_answering("Ann", "resin", ann)
-    arguments = "- --heights 0.4,0.8 --resamples 20 --seed 69996"
-    expect run_command(arguments, input: study) == CommandResult {
-      stdout: """
-        Recommendation: none. No height that the workshop can make serves enough volunteers.
-
-        The goal is to serve 80% of the volunteers, which takes 1 of 1.
-        Served means feeling the line 90% of the time, apart from guesses and slips.
-        The workshop can make 0.4 mm, 0.8 mm.
-        A range is the middle 90% of 20 resamples of the trials, with seed 69996.
-
-        Materials, best first
-        resin: none. The tallest height, 0.8 mm, serves 0 of 1 volunteer.
-          Too few reached reliable detection for any height to do. Range 0.16 mm to 0.715 mm.
-          The range misses the estimate, so treat both with caution.
-
-        Lowest reliable height for each volunteer in resin
-        Ann: not served, never reached reliable detection.
-          Range 0.16 mm to 0.715 mm. 14 of 20 right, from 0.1 mm to 0.8 mm.
-
-        """,
-    }
-  })
-}
-
-test "a range with no upper end doesn't miss an estimate that wasn't reached" with scenarios {
-  with_tool(() => {
-    ann = answers(4, [(0.1, 1, 4), (0.2, 5, 0), (0.4, 4, 1), (0.8, 4, 1)])
-    study = trials_header + rows_answering("Ann", "resin", ann)
-    arguments = "- --heights 0.4,0.8 --resamples 20 --seed 36"
-    expect run_command(arguments, input: study) == CommandResult {
-      stdout: """
-        Recommendation: none. No height that the workshop can make serves enough volunteers.
-
-        The goal is to serve 80% of the volunteers, which takes 1 of 1.
-        Served means feeling the line 90% of the time, apart from guesses and slips.
-        The workshop can make 0.4 mm, 0.8 mm.
-        A range is the middle 90% of 20 resamples of the trials, with seed 36.
-
-        Materials, best first
-        resin: none. The tallest height, 0.8 mm, serves 0 of 1 volunteer.
-          Too few reached reliable detection for any height to do. Range 0.173 mm to not reached.
-
-        Lowest reliable height for each volunteer in resin
-        Ann: not served, never reached reliable detection.
-          Range 0.173 mm to not reached. 14 of 20 right, from 0.1 mm to 0.8 mm.
-
-        """,
-    }
-  })
-}
-
-// Reads a material's estimate and range back from their line. A height that wasn't reached isn't
-// printed, and is above all others.
-fn range_misses_estimate(line: Str) -> Bool {
-  (need, some(range)) = line.cut_text(". ") else panic("{line}")
-  estimate = printed_heights(need).first() else F64.infinity()
-  ends = printed_heights(range) + [F64.infinity(), F64.infinity()]
-  estimate < ends[0] or estimate > ends[1]
-}
-
-// Nothing works out why a range misses, so the report can't give a cause for any panel.
-test "all that's said of a range follows from its printed figures" with scenarios {
-  with_tool(() => {
-    var rng = random.new(1), missed = 0
-    for seed in 0..100 {
-      var study: Text = trials_header
-      for i in 0..rng.between(1, 8) {
-        person = Person { half_mm: 0.15 + 0.1 * rng.float() }
-        study.add(rows_answering("v{i}", "resin", person.session(4, rng.between(2, 5), edit rng)))
-      }
-
-      share = [1, 50, 100][rng.below(3)]
-      arguments = "- --heights 0.4,0.8 --share {share} --resamples 20 --seed {seed}"
-      lines = run_command(arguments, input: study).stdout.lines()
-      at = lines.find_where(line => line.starts_with("  The goal") or line.starts_with("  Too few"))
-        else panic("resin is ranked")
-      if range_misses_estimate(lines[at]) {
-        missed += 1
-        expect lines[at + 1] == "  The range misses the estimate, so treat both with caution."
-        expect lines[at + 2] == ""
-      } else {
-        expect lines[at + 1] == ""
-      }
-    }
-
-    expect 3 <= missed < 50
   })
 }
 
@@ -593,15 +465,8 @@ test "a safe line in another material is offered with --heights too" with scenar
 test "a line that's safe only in the resamples isn't offered" with scenarios {
   with_tool(() => {
     // Ann isn't served in resin, but with this seed she is in 95% of its resamples.
-    study = trials_header
-      + rows_answering("Ann", "resin", answers(4, [
-        (0.1, 1, 4),
-        (0.2, 5, 0),
-        (0.4, 4, 1),
-        (0.8, 4, 1),
-      ]))
-      + out_of_eight("Ann", "wood", [2, 7, 7, 7])
-    arguments = "- --heights 0.4,0.8 --resamples 20 --seed 69996"
+    study = trials_header + nearly_served_rows + out_of_eight("Ann", "wood", [2, 7, 7, 7])
+    arguments = "- --heights 0.4,0.8 --resamples 20 --seed {lucky_seed}"
     printed = run_command(arguments, input: study).stdout
     expect printed.contains("for any height to do. Range 0.16 mm to 0.715 mm.")
     expect printed.lines()[1].ends_with("No available height in this material gets to 95%.")

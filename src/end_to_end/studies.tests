@@ -1,7 +1,11 @@
 // The trials and the heights that tests of several subjects share.
+import /src/analysis
+import /src/bootstrap
 import /src/height { Height }
 import /src/simulated { answers }
-import /src/test_files { rows_answering }
+import /src/test_files { rows_answering, trials_header }
+import /src/trials
+import /src/uncertainty
 
 pub const tenths = "0.2,0.3,0.4,0.5,0.6,0.7,0.8,0.9,1"
 pub const six_heights = "0.2,0.3,0.4,0.5,0.6,0.8"
@@ -13,3 +17,26 @@ pub fn out_of_eight(volunteer: Str, material: Str, right: [Size]) -> Text {
   for i, count in right { counts.push((tried[i], count, 8 - count)) }
   rows_answering(volunteer, material, answers(4, counts))
 }
+
+// Ann's answers fall just short of a threshold, so she has one in some resamples.
+pub const nearly_served_rows =
+  rows_answering("Ann", "resin", answers(4, [(0.1, 1, 4), (0.2, 5, 0), (0.4, 4, 1), (0.8, 4, 1)]))
+
+// A rare seed, with which she has one in at least 19 of 20 resamples. If the draws change, this
+// prints another:
+//
+//     stet eval src/end_to_end/studies.tests 'next_lucky_seed(from: 0)' --for 5m
+pub const lucky_seed = 69996
+
+fn next_lucky_seed(from: Int) -> Int {
+  study = trials.read_study(trials_header + nearly_served_rows)
+  goal = analysis.Goal { share: 100, reliability: 90, wear: 0 }
+  var plan = bootstrap.Plan { resamples: 20, seed: from }
+  loop {
+    measured = uncertainty.measure(study.volunteers, study.materials[0], goal, plan)
+    if measured.needed.count(needed => needed is not none) >= 19 { return plan.seed }
+    plan.seed += 1
+  }
+}
+
+expect next_lucky_seed(from: lucky_seed) == lucky_seed
