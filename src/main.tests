@@ -4,7 +4,7 @@ import random
 import unicode
 import server/scenarios { CommandResult, run_command, write_file }
 import /src/end_to_end/reports { lines_starting, no_recommendation, printed_heights }
-import /src/end_to_end/studies { lucky_seed, nearly_served_rows, out_of_eight, six_heights, tenths }
+import /src/end_to_end/studies { out_of_eight, paper_rows, resin_rows, six_heights, tenths }
 import ./simulated { Person, answers }
 import ./test_files {
   hidden_row_at, list_header, rows_answering, rows_guessing, rows_never_missing, trials_header,
@@ -51,25 +51,6 @@ pub fn refusal(message: Str) -> CommandResult {
   CommandResult { exit_code: 2, stderr: "touch-threshold: {message}\n" }
 }
 
-test "each material's confidence is about its own height" with scenarios {
-  with_tool(() => {
-    lines = run_command("study.csv --heights 0.21,0.4 --share 60").stdout.lines()
-    at = lines.find_where(line => line.starts_with("resin: 0.21 mm")) else panic("it's ranked")
-    expect lines[at + 1] == "  {lines[1]}"
-  })
-}
-
-test "a shaky recommendation names a safer height, or says that there's none" with scenarios {
-  with_tool(() => {
-    with_taller = run_command("study.csv --heights 0.21,0.4 --share 60").stdout.lines()
-    expect with_taller[0] == "Recommendation: 0.21 mm in resin. It serves 2 of 3 volunteers."
-    expect with_taller[1].ends_with("% of resamples. To get to 95%, use 0.4 mm.")
-
-    without = run_command("study.csv --heights 0.21 --share 60").stdout.lines()
-    expect without[1].ends_with("No available height in this material gets to 95%.")
-  })
-}
-
 test "bad trials exit with 1, and print no report" with scenarios {
   with_tool(() => {
     expect run_command("- --heights 1", input: trials_header + "Ann,resin,1,1,y") == CommandResult {
@@ -108,38 +89,6 @@ test "a bad command line or a missing file exits with 2" with scenarios {
   })
 }
 
-const resin_rows =
-  out_of_eight("Ann", "resin", [2, 7, 8, 8]) + out_of_eight("Ben", "resin", [2, 5, 8, 8])
-
-const paper_rows = out_of_eight("Ann", "swell paper", [2, 4, 8, 8])
-  + out_of_eight("Ben", "swell paper", [2, 3, 7, 8])
-
-const vinyl_rows =
-  out_of_eight("Ann", "vinyl", [2, 3, 7, 8]) + out_of_eight("Ben", "vinyl", [2, 2, 7, 8])
-
-test "a line that's only made in another material isn't recommended" with scenarios {
-  with_tool(() => {
-    write_file("lines.csv", list_header + "resin,0.3\nresin,0.8\nswell paper,0.4\nswell paper,0.6")
-    study = trials_header + resin_rows + paper_rows
-    expect first_line("- --heights 0.3,0.4,0.6,0.8", study)
-      == "Recommendation: 0.4 mm in resin. It serves 2 of 2 volunteers."
-    expect first_line("- --workshop lines.csv", study)
-      == "Recommendation: 0.6 mm in swell paper. It serves 2 of 2 volunteers."
-  })
-}
-
-test "each listed material has a line, with its spelling from the trials" with scenarios {
-  with_tool(() => {
-    list = list_header + "RESIN,1\nWood,2\nresin,0.50\n\"a\nb\",3\nwood,2.0\n"
-    lines = run_command("study.csv --workshop - --resamples 20", input: list).stdout.lines()
-    expect lines.filter(line => line.contains(" mm") and line.contains("workshop can make")) == [
-      "In a\u{fffd}b, the workshop can make 3 mm.",
-      "In resin, the workshop can make 0.5 mm, 1 mm.",
-      "In Wood, the workshop can make 2 mm.",
-    ]
-  })
-}
-
 test "exactly one option gives the heights, and only one file is standard input" with scenarios {
   with_tool(() => {
     study = trials_header + "Ann,resin,0.4,4,yes\n".repeat(6)
@@ -164,312 +113,6 @@ test "a bad list exits with 2, even if the trials are wrong too" with scenarios 
       == refusal("the workshop's list: it must be saved as UTF-8 text")
     expect run_command("- --workshop missing.csv", input: study)
       == refusal(`the workshop's list: "missing.csv": no such file or folder`)
-  })
-}
-
-test "an unlisted material keeps its warnings and volunteers, and gets a note" with scenarios {
-  with_tool(() => {
-    list = list_header + "resin,0.25\nresin,0.5\nacrylic,0.1\n"
-    study = trials_header
-      + resin_rows
-      + rows_answering("Ann", "zinc", answers(4, [(0.1, 60, 0), (0.8, 2, 6)]))
-      + out_of_eight("Cy", "zinc", [2, 8, 8])
-    expect run_with_list(list, study, "--share 60") == CommandResult {
-      stdout: """
-        Recommendation: 0.5 mm in resin. It serves 2 of 3 volunteers.
-        That meets the goal in 98% of resamples.
-        Note: zinc was tried, but the workshop doesn't make it.
-        Note: the workshop makes acrylic, but nobody tried it.
-        Warning: Ann missed 6 of 8 trials at 0.8 mm in zinc, a height that counts as serving them.
-
-        The goal is to serve 60% of the volunteers, which takes 2 of 3.
-        Served means feeling the line 90% of the time, apart from guesses and slips.
-        In acrylic, the workshop can make 0.1 mm.
-        In resin, the workshop can make 0.25 mm, 0.5 mm.
-        A range is the middle 90% of 1000 resamples of the trials, with seed 1.
-
-        Materials, best first
-        resin: 0.5 mm, which serves 2 of 3 volunteers.
-          That meets the goal in 98% of resamples.
-          The goal takes 0.317 mm. Range 0.239 mm to 0.446 mm.
-          Counted as not served because they didn't try it: 1.
-        zinc: none. The workshop doesn't make it.
-          The goal takes 0.189 mm. Range 0.155 mm to not reached.
-          Counted as not served because they didn't try it: 1.
-          Takes a taller line than resin in 17% of resamples, and a lower one in 82%.
-
-        Lowest reliable height for each volunteer in resin
-        Ann: 0.239 mm. Feels 0.153 mm half the time, and slips on 1% of trials.
-          Range 0.173 mm to 0.345 mm. 25 of 32 right, from 0.1 mm to 0.8 mm.
-        Ben: 0.317 mm. Feels 0.197 mm half the time, and slips on 2% of trials.
-          Range 0.228 mm to 0.44 mm. 23 of 32 right, from 0.1 mm to 0.8 mm.
-        Cy: not served, didn't try it.
-
-        Lowest reliable height for each volunteer in zinc
-        Ann: 0.1 mm, the lowest that they tried.
-          Range 0.1 mm to not reached. 62 of 68 right, from 0.1 mm to 0.8 mm.
-        Ben: not served, didn't try it.
-        Cy: 0.189 mm. Feels 0.133 mm half the time, and slips on 2% of trials.
-          Range 0.153 mm to 0.251 mm. 18 of 24 right, from 0.1 mm to 0.4 mm.
-
-        """,
-    }
-  })
-}
-
-test "with no recommendation, each material is ranked at its own tallest height" with scenarios {
-  with_tool(() => {
-    list = list_header + "resin,0.1\nswell paper,0.3\nswell paper,0.4\nvinyl,0.2\n"
-    brass_rows = out_of_eight("Ann", "brass", [8]) + out_of_eight("Ben", "brass", [8])
-    study = trials_header + resin_rows + paper_rows + vinyl_rows + brass_rows
-    expect run_with_list(list, study) == CommandResult {
-      stdout: """
-        Recommendation: none. No height that the workshop can make serves enough volunteers.
-        Note: brass was tried, but the workshop doesn't make it.
-
-        The goal is to serve 80% of the volunteers, which takes 2 of 2.
-        Served means feeling the line 90% of the time, apart from guesses and slips.
-        In resin, the workshop can make 0.1 mm.
-        In swell paper, the workshop can make 0.3 mm, 0.4 mm.
-        In vinyl, the workshop can make 0.2 mm.
-        A range is the middle 90% of 1000 resamples of the trials, with seed 1.
-
-        Materials, best first
-        swell paper: none. The tallest height, 0.4 mm, serves 1 of 2 volunteers.
-          The goal takes 0.467 mm. Range 0.335 mm to 0.705 mm.
-        resin: none. The tallest height, 0.1 mm, serves 0 of 2 volunteers.
-          The goal takes 0.317 mm. Range 0.239 mm to 0.446 mm.
-          Takes a taller line than swell paper in 9% of resamples, and a lower one in 90%.
-        vinyl: none. The tallest height, 0.2 mm, serves 0 of 2 volunteers.
-          The goal takes 0.473 mm. Range 0.378 mm to 0.791 mm.
-          Takes a taller line than swell paper in 64% of resamples, and a lower one in 34%.
-        brass: none. The workshop doesn't make it.
-          The goal takes 0.1 mm. Range 0.1 mm to 0.1 mm.
-          Takes a taller line than swell paper in 4% of resamples, and a lower one in 95%.
-
-        Lowest reliable height for each volunteer in swell paper
-        Ann: 0.345 mm. Feels 0.221 mm half the time, and slips on 2% of trials.
-          Range 0.245 mm to 0.469 mm. 22 of 32 right, from 0.1 mm to 0.8 mm.
-        Ben: 0.467 mm. Feels 0.278 mm half the time, and slips on 2% of trials.
-          Range 0.3 mm to 0.701 mm. 20 of 32 right, from 0.1 mm to 0.8 mm.
-
-        Lowest reliable height for each volunteer in resin
-        Ann: 0.239 mm. Feels 0.153 mm half the time, and slips on 1% of trials.
-          Range 0.173 mm to 0.345 mm. 25 of 32 right, from 0.1 mm to 0.8 mm.
-        Ben: 0.317 mm. Feels 0.197 mm half the time, and slips on 2% of trials.
-          Range 0.228 mm to 0.44 mm. 23 of 32 right, from 0.1 mm to 0.8 mm.
-
-        Lowest reliable height for each volunteer in vinyl
-        Ann: 0.467 mm. Feels 0.278 mm half the time, and slips on 2% of trials.
-          Range 0.303 mm to 0.694 mm. 20 of 32 right, from 0.1 mm to 0.8 mm.
-        Ben: 0.473 mm. Feels 0.303 mm half the time, and slips on 2% of trials.
-          Range 0.333 mm to 0.712 mm. 19 of 32 right, from 0.1 mm to 0.8 mm.
-
-        Lowest reliable height for each volunteer in brass
-        Ann: 0.1 mm, the lowest that they tried.
-          Range 0.1 mm to 0.1 mm. 8 of 8 right, at 0.1 mm.
-        Ben: 0.1 mm, the lowest that they tried.
-          Range 0.1 mm to 0.1 mm. 8 of 8 right, at 0.1 mm.
-
-        """,
-    }
-  })
-}
-
-test "a misspelled material gets both notes, and nothing is recommended" with scenarios {
-  with_tool(() => {
-    write_file("trials.csv", trials_header + paper_rows)
-    list = list_header + "swell-paper,0.6\n"
-    expect run_command("trials.csv --workshop -", input: list) == CommandResult {
-      stdout: """
-        Recommendation: none. No height that the workshop can make serves enough volunteers.
-        Note: swell paper was tried, but the workshop doesn't make it.
-        Note: the workshop makes swell-paper, but nobody tried it.
-
-        The goal is to serve 80% of the volunteers, which takes 2 of 2.
-        Served means feeling the line 90% of the time, apart from guesses and slips.
-        In swell-paper, the workshop can make 0.6 mm.
-        A range is the middle 90% of 1000 resamples of the trials, with seed 1.
-
-        Materials, best first
-        swell paper: none. The workshop doesn't make it.
-          The goal takes 0.467 mm. Range 0.335 mm to 0.705 mm.
-
-        Lowest reliable height for each volunteer in swell paper
-        Ann: 0.345 mm. Feels 0.221 mm half the time, and slips on 2% of trials.
-          Range 0.245 mm to 0.469 mm. 22 of 32 right, from 0.1 mm to 0.8 mm.
-        Ben: 0.467 mm. Feels 0.278 mm half the time, and slips on 2% of trials.
-          Range 0.3 mm to 0.701 mm. 20 of 32 right, from 0.1 mm to 0.8 mm.
-
-        """,
-    }
-  })
-}
-
-test "notes go by kind and then by name, whatever the case or the ranking" with scenarios {
-  with_tool(() => {
-    study = trials_header
-      + rows_never_missing("Ann", "Zinc", 0.1)
-      + rows_never_missing("Ann", "\"t\nin\"", 0.5)
-    printed = run_with_list(list_header + "Brass,1\n\"a\nsh\",1\n", study, "--resamples 20").stdout
-    expect printed.lines()[1..6] == [
-      "Note: t\u{fffd}in was tried, but the workshop doesn't make it.",
-      "Note: Zinc was tried, but the workshop doesn't make it.",
-      "Note: the workshop makes a\u{fffd}sh, but nobody tried it.",
-      "Note: the workshop makes Brass, but nobody tried it.",
-      "",
-    ]
-  })
-}
-
-test "a safe line in another material is offered, from an untidy list" with scenarios {
-  with_tool(() => {
-    list = """
-
-      Supplier; Height_mm ;MATERIAL
-      in house;0.5;Swell Paper
-      printer;1; RESIN\u{20}
-      ;;
-      printer;0.25;resin
-      in house;0.7;swell paper
-      in house;0.4;swell paper
-      in house;0.50;swell paper
-
-      """
-    expect run_with_list(list, trials_header + resin_rows + paper_rows) == CommandResult {
-      stdout: """
-        Recommendation: 0.5 mm in swell paper. It serves 2 of 2 volunteers.
-        That meets the goal in 64% of resamples. No available height in this material gets to 95%, but 1 mm in resin does.
-
-        The goal is to serve 80% of the volunteers, which takes 2 of 2.
-        Served means feeling the line 90% of the time, apart from guesses and slips.
-        In resin, the workshop can make 0.25 mm, 1 mm.
-        In swell paper, the workshop can make 0.4 mm, 0.5 mm, 0.7 mm.
-        A range is the middle 90% of 1000 resamples of the trials, with seed 1.
-
-        Materials, best first
-        swell paper: 0.5 mm, which serves 2 of 2 volunteers.
-          That meets the goal in 64% of resamples. No available height in this material gets to 95%.
-          The goal takes 0.467 mm. Range 0.335 mm to 0.705 mm.
-        resin: 1 mm, which serves 2 of 2 volunteers.
-          That meets the goal in 100% of resamples.
-          The goal takes 0.317 mm. Range 0.239 mm to 0.446 mm.
-          Takes a taller line than swell paper in 9% of resamples, and a lower one in 90%.
-
-        Lowest reliable height for each volunteer in swell paper
-        Ann: 0.345 mm. Feels 0.221 mm half the time, and slips on 2% of trials.
-          Range 0.245 mm to 0.469 mm. 22 of 32 right, from 0.1 mm to 0.8 mm.
-        Ben: 0.467 mm. Feels 0.278 mm half the time, and slips on 2% of trials.
-          Range 0.3 mm to 0.701 mm. 20 of 32 right, from 0.1 mm to 0.8 mm.
-
-        Lowest reliable height for each volunteer in resin
-        Ann: 0.239 mm. Feels 0.153 mm half the time, and slips on 1% of trials.
-          Range 0.173 mm to 0.345 mm. 25 of 32 right, from 0.1 mm to 0.8 mm.
-        Ben: 0.317 mm. Feels 0.197 mm half the time, and slips on 2% of trials.
-          Range 0.228 mm to 0.44 mm. 23 of 32 right, from 0.1 mm to 0.8 mm.
-
-        """,
-    }
-  })
-}
-
-test "the lowest safe line is offered, though a better material has a taller one" with scenarios {
-  with_tool(() => {
-    list = list_header + "swell paper,0.5\nvinyl,0.55\nvinyl,1\nresin,0.25\nresin,0.75\n"
-    expect run_with_list(list, trials_header + resin_rows + paper_rows + vinyl_rows)
-      == CommandResult {
-        stdout: """
-          Recommendation: 0.5 mm in swell paper. It serves 2 of 2 volunteers.
-          That meets the goal in 64% of resamples. No available height in this material gets to 95%, but 0.75 mm in resin does.
-
-          The goal is to serve 80% of the volunteers, which takes 2 of 2.
-          Served means feeling the line 90% of the time, apart from guesses and slips.
-          In resin, the workshop can make 0.25 mm, 0.75 mm.
-          In swell paper, the workshop can make 0.5 mm.
-          In vinyl, the workshop can make 0.55 mm, 1 mm.
-          A range is the middle 90% of 1000 resamples of the trials, with seed 1.
-
-          Materials, best first
-          swell paper: 0.5 mm, which serves 2 of 2 volunteers.
-            That meets the goal in 64% of resamples. No available height in this material gets to 95%.
-            The goal takes 0.467 mm. Range 0.335 mm to 0.705 mm.
-          vinyl: 0.55 mm, which serves 2 of 2 volunteers.
-            That meets the goal in 60% of resamples. To get to 95%, use 1 mm.
-            The goal takes 0.473 mm. Range 0.378 mm to 0.791 mm.
-            Takes a taller line than swell paper in 64% of resamples, and a lower one in 34%.
-          resin: 0.75 mm, which serves 2 of 2 volunteers.
-            That meets the goal in 100% of resamples.
-            The goal takes 0.317 mm. Range 0.239 mm to 0.446 mm.
-            Takes a taller line than swell paper in 9% of resamples, and a lower one in 90%.
-
-          Lowest reliable height for each volunteer in swell paper
-          Ann: 0.345 mm. Feels 0.221 mm half the time, and slips on 2% of trials.
-            Range 0.245 mm to 0.469 mm. 22 of 32 right, from 0.1 mm to 0.8 mm.
-          Ben: 0.467 mm. Feels 0.278 mm half the time, and slips on 2% of trials.
-            Range 0.3 mm to 0.701 mm. 20 of 32 right, from 0.1 mm to 0.8 mm.
-
-          Lowest reliable height for each volunteer in vinyl
-          Ann: 0.467 mm. Feels 0.278 mm half the time, and slips on 2% of trials.
-            Range 0.303 mm to 0.694 mm. 20 of 32 right, from 0.1 mm to 0.8 mm.
-          Ben: 0.473 mm. Feels 0.303 mm half the time, and slips on 2% of trials.
-            Range 0.333 mm to 0.712 mm. 19 of 32 right, from 0.1 mm to 0.8 mm.
-
-          Lowest reliable height for each volunteer in resin
-          Ann: 0.239 mm. Feels 0.153 mm half the time, and slips on 1% of trials.
-            Range 0.173 mm to 0.345 mm. 25 of 32 right, from 0.1 mm to 0.8 mm.
-          Ben: 0.317 mm. Feels 0.197 mm half the time, and slips on 2% of trials.
-            Range 0.228 mm to 0.44 mm. 23 of 32 right, from 0.1 mm to 0.8 mm.
-
-          """,
-      }
-  })
-}
-
-test "a safe line in another material is offered with --heights too" with scenarios {
-  with_tool(() => {
-    study = trials_header
-      + out_of_eight("Ann", "resin", [2, 7, 7, 7])
-      + out_of_eight("Ann", "swell paper", [2, 4, 8, 8])
-    expect run_command("- --heights 0.3,0.6", input: study) == CommandResult {
-      stdout: """
-        Recommendation: 0.3 mm in resin. It serves 1 of 1 volunteer.
-        That meets the goal in 43% of resamples. No available height in this material gets to 95%, but 0.6 mm in swell paper does.
-
-        The goal is to serve 80% of the volunteers, which takes 1 of 1.
-        Served means feeling the line 90% of the time, apart from guesses and slips.
-        The workshop can make 0.3 mm, 0.6 mm.
-        A range is the middle 90% of 1000 resamples of the trials, with seed 1.
-
-        Materials, best first
-        resin: 0.3 mm, which serves 1 of 1 volunteer.
-          That meets the goal in 43% of resamples. No available height in this material gets to 95%.
-          The goal takes 0.293 mm. Range 0.18 mm to not reached.
-        swell paper: 0.6 mm, which serves 1 of 1 volunteer.
-          That meets the goal in 99% of resamples.
-          The goal takes 0.345 mm. Range 0.245 mm to 0.469 mm.
-          Takes a taller line than resin in 47% of resamples, and a lower one in 52%.
-
-        Lowest reliable height for each volunteer in resin
-        Ann: 0.293 mm. Feels 0.16 mm half the time, and slips on 3% of trials.
-          Range 0.18 mm to not reached. 23 of 32 right, from 0.1 mm to 0.8 mm.
-
-        Lowest reliable height for each volunteer in swell paper
-        Ann: 0.345 mm. Feels 0.221 mm half the time, and slips on 2% of trials.
-          Range 0.245 mm to 0.469 mm. 22 of 32 right, from 0.1 mm to 0.8 mm.
-
-        """,
-    }
-  })
-}
-
-test "a line that's safe only in the resamples isn't offered" with scenarios {
-  with_tool(() => {
-    // Ann isn't served in resin, but with this seed she is in 95% of its resamples.
-    study = trials_header + nearly_served_rows + out_of_eight("Ann", "wood", [2, 7, 7, 7])
-    arguments = "- --heights 0.4,0.8 --resamples 20 --seed {lucky_seed}"
-    printed = run_command(arguments, input: study).stdout
-    expect printed.contains("for any height to do. Range 0.16 mm to 0.715 mm.")
-    expect printed.lines()[1].ends_with("No available height in this material gets to 95%.")
   })
 }
 

@@ -40,3 +40,44 @@ fn next_lucky_seed(from: Int) -> Int {
 }
 
 expect next_lucky_seed(from: lucky_seed) == lucky_seed
+
+// Ann and Ben's trials in three materials. Each is followed by its paragraph of the report, which
+// no list or wear changes.
+pub const resin_rows =
+  out_of_eight("Ann", "resin", [2, 7, 8, 8]) + out_of_eight("Ben", "resin", [2, 5, 8, 8])
+
+pub const resin_results = """
+
+  Lowest reliable height for each volunteer in resin
+  Ann: 0.239 mm. Feels 0.153 mm half the time, and slips on 1% of trials.
+    Range 0.173 mm to 0.345 mm. 25 of 32 right, from 0.1 mm to 0.8 mm.
+  Ben: 0.317 mm. Feels 0.197 mm half the time, and slips on 2% of trials.
+    Range 0.228 mm to 0.44 mm. 23 of 32 right, from 0.1 mm to 0.8 mm.
+
+  """
+
+pub const paper_rows = out_of_eight("Ann", "swell paper", [2, 4, 8, 8])
+  + out_of_eight("Ben", "swell paper", [2, 3, 7, 8])
+
+pub const paper_results = """
+
+  Lowest reliable height for each volunteer in swell paper
+  Ann: 0.345 mm. Feels 0.221 mm half the time, and slips on 2% of trials.
+    Range 0.245 mm to 0.469 mm. 22 of 32 right, from 0.1 mm to 0.8 mm.
+  Ben: 0.467 mm. Feels 0.278 mm half the time, and slips on 2% of trials.
+    Range 0.3 mm to 0.701 mm. 20 of 32 right, from 0.1 mm to 0.8 mm.
+
+  """
+
+pub const vinyl_rows =
+  out_of_eight("Ann", "vinyl", [2, 3, 7, 8]) + out_of_eight("Ben", "vinyl", [2, 2, 7, 8])
+
+pub const vinyl_results = """
+
+  Lowest reliable height for each volunteer in vinyl
+  Ann: 0.467 mm. Feels 0.278 mm half the time, and slips on 2% of trials.
+    Range 0.303 mm to 0.694 mm. 20 of 32 right, from 0.1 mm to 0.8 mm.
+  Ben: 0.473 mm. Feels 0.303 mm half the time, and slips on 2% of trials.
+    Range 0.333 mm to 0.712 mm. 19 of 32 right, from 0.1 mm to 0.8 mm.
+
+  """
