@@ -3,8 +3,7 @@
 import random
 import unicode
 import server/scenarios { CommandResult, run_command, write_file }
-import /src/end_to_end/reports { lines_starting, no_recommendation, printed_heights }
-import /src/end_to_end/studies { out_of_eight, paper_rows, resin_rows, six_heights, tenths }
+import /src/end_to_end/studies { from_tenths, out_of_eight, six_heights }
 import ./simulated { Person, answers }
 import ./test_files {
   hidden_row_at, list_header, rows_answering, rows_guessing, rows_never_missing, trials_header,
@@ -116,309 +115,6 @@ test "a bad list exits with 2, even if the trials are wrong too" with scenarios 
   })
 }
 
-// What's said of a line when its height is the only one on offer. `percent` is how often it meets
-// the goal, or none if it doesn't serve the share.
-data Offer { material: Text, mm: F64, served: Int, percent: Int?, need_mm: F64 }
-
-fn number_after(line: Str, start: Str) -> Int? {
-  rest = try line.cut_text(start).1
-  rest.cut(' ').0.trim_suffix("%").to_int()
-}
-
-fn printed_offer(printed: Str, material: Str, mm: F64) -> Offer {
-  lines = (printed.cut_text("\n{material}: ").1 else panic("it's ranked")).lines()
-  percent = number_after(lines[1], "the goal in ")
-  need = lines[if percent is none { 1 } else { 2 }].cut_text(". ").0
-  Offer {
-    material,
-    mm,
-    served: number_after(lines[0], "serves ") else panic("{lines[0]}"),
-    percent,
-    need_mm: printed_heights(need).first() else F64.infinity(),
-  }
-}
-
-fn Offer.is_safe(self) -> Bool { @percent is some(percent) and percent >= 95 }
-
-// Each listed material's lowest line that serves the share, or else its tallest, best first.
-// `made` is in order of height.
-fn plain_ranking(made: [Offer]) -> List<Offer> {
-  var ranked = List<Offer>()
-  for _, own in made.group_by(line => line.material) {
-    ranked.push(own.first_where(line => line.percent is not none) else own[own.size - 1])
-  }
-
-  ranked.sorted_by(line => {
-    mm = if line.percent is none { F64.infinity() } else { line.mm }
-    (mm, -line.served, line.need_mm, line.material[..])
-  })
-}
-
-fn plain_confidence(chosen: Offer, made: [Offer], elsewhere: [Offer]) -> Text {
-  held = "That meets the goal in {chosen.percent else panic("it serves")}% of resamples."
-  if chosen.is_safe() { return held }
-
-  safe = made.filter(line => line.is_safe())
-  if safe.first_where(line => line.material == chosen.material) is some(own) {
-    return "{held} To get to 95%, use {own.mm} mm."
-  }
-
-  short = "{held} No available height in this material gets to 95%"
-  for other in elsewhere {
-    if safe.any(line => line.material == other.material and line.mm == safe[0].mm) {
-      return "{short}, but {safe[0].mm} mm in {other.material} does."
-    }
-  }
-
-  "{short}."
-}
-
-fn expect_plain_offers(printed: Str, made: [Offer]) {
-  ranked = plain_ranking(made)
-  best = ranked[0]
-  opening = if best.percent is none {
-    "{no_recommendation}\n"
-  } else {
-    "Recommendation: {best.mm} mm in {best.material}. It serves {best.served} of 2 volunteers.\n"
-      + "{plain_confidence(best, made, elsewhere: ranked)}\n"
-  }
-
-  expect printed.starts_with(opening)
-
-  places = ranked.map(line => {
-    serves = "serves {line.served} of 2 volunteers."
-    about = if line.percent is none {
-      "none. The tallest height, {line.mm} mm, {serves}"
-    } else {
-      "{line.mm} mm, which {serves}\n  {plain_confidence(line, made, elsewhere: [])}"
-    }
-
-    printed.find_bytes("\n{line.material}: {about}\n") else panic("{about} isn't in {printed}")
-  })
-
-  expect places.is_sorted()
-}
-
-// The lines that give the share, a threshold or a range, without their order.
-fn measurements_in(printed: Str) -> List<Text> {
-  starts: List<Text> = [
-    "The goal", "  The goal", "  Too few", "  Counted", "Ann", "Ben", "  Range", "  Not reached",
-  ]
-  printed.lines()
-    .filter(line => starts.any(start => line.starts_with(start)))
-    .map(line => "{line}")
-    .sorted()
-}
-
-fn drawn_study(materials: [Text], edit rng: random.Rng) -> Text {
-  var study: Text = trials_header
-  for material in materials {
-    for name in ["Ann", "Ben"] {
-      person = Person { half_mm: 0.1 + 0.15 * rng.float() }
-      study.add(rows_answering(name, material, person.session(4, rng.between(3, 8), edit rng)))
-    }
-  }
-
-  study
-}
-
-test "any list gets the offers that its lines would one by one, and moves no range" with scenarios {
-  with_tool(() => {
-    var rng = random.new(1), elsewhere = 0, refused = 0
-    materials: List<Text> = ["paper", "resin", "vinyl", "wood"]
-    for _ in 0..30 {
-      study = drawn_study(materials, edit rng)
-      options = "--share {[50, 100][rng.below(2)]} --resamples 20"
-      var offers = List<Offer>(), alone = ""
-      for mm in [0.2, 0.3, 0.4, 0.6, 1.0] {
-        alone = run_command("- --heights {mm} {options}", input: study).stdout
-        offers.append(materials.map(material => printed_offer(alone, material, mm)))
-      }
-
-      for _ in 0..10 {
-        var made = copy offers
-        for _ in 0..rng.between(8, 19) { _ = made.remove(rng.below(made.size)) }
-        var rows = made.map(line => "{line.material.upper_ascii()},{line.mm}")
-        rng.shuffle(edit rows)
-
-        printed = run_with_list(list_header + rows.join("\n"), study, options).stdout
-        expect_plain_offers(printed, made)
-        expect measurements_in(printed) == measurements_in(alone)
-        for material in materials {
-          expect printed.contains("\n{material}: none. The workshop doesn't make it.\n")
-            == made.all(line => line.material != material)
-        }
-
-        if printed.contains("95%, but") { elsewhere += 1 }
-        if printed.starts_with(no_recommendation) { refused += 1 }
-      }
-    }
-
-    expect elsewhere > 20 and 5 < refused < 50
-  })
-}
-
-test "wear raises the recommendation and the safer height" with scenarios {
-  with_tool(() => {
-    study = trials_header + resin_rows
-    expect run_command("- --heights {tenths} --wear 0.1", input: study) == CommandResult {
-      stdout: """
-        Recommendation: 0.5 mm in resin. It serves 2 of 2 volunteers.
-        That meets the goal in 89% of resamples. To get to 95%, use 0.6 mm.
-
-        The goal is to serve 80% of the volunteers, which takes 2 of 2.
-        Served means feeling the line 90% of the time, apart from guesses and slips.
-        The lines on offer allow for 0.1 mm of wear.
-        The workshop can make 0.2 mm, 0.3 mm, 0.4 mm, 0.5 mm, 0.6 mm, 0.7 mm, 0.8 mm, 0.9 mm, 1 mm.
-        A range is the middle 90% of 1000 resamples of the trials, with seed 1.
-
-        Materials, best first
-        resin: 0.5 mm, which serves 2 of 2 volunteers.
-          That meets the goal in 89% of resamples. To get to 95%, use 0.6 mm.
-          The goal takes 0.317 mm. Range 0.239 mm to 0.446 mm.
-
-        Lowest reliable height for each volunteer in resin
-        Ann: 0.239 mm. Feels 0.153 mm half the time, and slips on 1% of trials.
-          Range 0.173 mm to 0.345 mm. 25 of 32 right, from 0.1 mm to 0.8 mm.
-        Ben: 0.317 mm. Feels 0.197 mm half the time, and slips on 2% of trials.
-          Range 0.228 mm to 0.44 mm. 23 of 32 right, from 0.1 mm to 0.8 mm.
-
-        """,
-    }
-  })
-}
-
-test "a wear of 0 is the default, and isn't mentioned" with scenarios {
-  with_tool(() => {
-    arguments = "- --heights {tenths} {each("--wear 0", "--wear 0.000000", "")}"
-    expect run_command(arguments, input: trials_header + resin_rows) == CommandResult {
-      stdout: """
-        Recommendation: 0.4 mm in resin. It serves 2 of 2 volunteers.
-        That meets the goal in 89% of resamples. To get to 95%, use 0.5 mm.
-
-        The goal is to serve 80% of the volunteers, which takes 2 of 2.
-        Served means feeling the line 90% of the time, apart from guesses and slips.
-        The workshop can make 0.2 mm, 0.3 mm, 0.4 mm, 0.5 mm, 0.6 mm, 0.7 mm, 0.8 mm, 0.9 mm, 1 mm.
-        A range is the middle 90% of 1000 resamples of the trials, with seed 1.
-
-        Materials, best first
-        resin: 0.4 mm, which serves 2 of 2 volunteers.
-          That meets the goal in 89% of resamples. To get to 95%, use 0.5 mm.
-          The goal takes 0.317 mm. Range 0.239 mm to 0.446 mm.
-
-        Lowest reliable height for each volunteer in resin
-        Ann: 0.239 mm. Feels 0.153 mm half the time, and slips on 1% of trials.
-          Range 0.173 mm to 0.345 mm. 25 of 32 right, from 0.1 mm to 0.8 mm.
-        Ben: 0.317 mm. Feels 0.197 mm half the time, and slips on 2% of trials.
-          Range 0.228 mm to 0.44 mm. 23 of 32 right, from 0.1 mm to 0.8 mm.
-
-        """,
-    }
-  })
-}
-
-test "wear is the same in every material of a workshop's list" with scenarios {
-  with_tool(() => {
-    list = list_header
-      + "resin,0.3\nresin,0.4\nresin,0.5\nresin,0.6\nresin,0.7\nresin,0.8\n"
-      + "swell paper,0.4\nswell paper,0.6\nswell paper,0.8\nswell paper,1\nswell paper,1.2\n"
-    expect run_with_list(list, trials_header + resin_rows + paper_rows, "--wear 0.20")
-      == CommandResult {
-        stdout: """
-          Recommendation: 0.6 mm in resin. It serves 2 of 2 volunteers.
-          That meets the goal in 89% of resamples. To get to 95%, use 0.7 mm.
-
-          The goal is to serve 80% of the volunteers, which takes 2 of 2.
-          Served means feeling the line 90% of the time, apart from guesses and slips.
-          The lines on offer allow for 0.2 mm of wear.
-          In resin, the workshop can make 0.3 mm, 0.4 mm, 0.5 mm, 0.6 mm, 0.7 mm, 0.8 mm.
-          In swell paper, the workshop can make 0.4 mm, 0.6 mm, 0.8 mm, 1 mm, 1.2 mm.
-          A range is the middle 90% of 1000 resamples of the trials, with seed 1.
-
-          Materials, best first
-          resin: 0.6 mm, which serves 2 of 2 volunteers.
-            That meets the goal in 89% of resamples. To get to 95%, use 0.7 mm.
-            The goal takes 0.317 mm. Range 0.239 mm to 0.446 mm.
-          swell paper: 0.8 mm, which serves 2 of 2 volunteers.
-            That meets the goal in 86% of resamples. To get to 95%, use 1 mm.
-            The goal takes 0.467 mm. Range 0.335 mm to 0.705 mm.
-            Takes a taller line than resin in 90% of resamples, and a lower one in 9%.
-
-          Lowest reliable height for each volunteer in resin
-          Ann: 0.239 mm. Feels 0.153 mm half the time, and slips on 1% of trials.
-            Range 0.173 mm to 0.345 mm. 25 of 32 right, from 0.1 mm to 0.8 mm.
-          Ben: 0.317 mm. Feels 0.197 mm half the time, and slips on 2% of trials.
-            Range 0.228 mm to 0.44 mm. 23 of 32 right, from 0.1 mm to 0.8 mm.
-
-          Lowest reliable height for each volunteer in swell paper
-          Ann: 0.345 mm. Feels 0.221 mm half the time, and slips on 2% of trials.
-            Range 0.245 mm to 0.469 mm. 22 of 32 right, from 0.1 mm to 0.8 mm.
-          Ben: 0.467 mm. Feels 0.278 mm half the time, and slips on 2% of trials.
-            Range 0.3 mm to 0.701 mm. 20 of 32 right, from 0.1 mm to 0.8 mm.
-
-          """,
-      }
-  })
-}
-
-test "a line may wear down to exactly the height that's needed" with scenarios {
-  with_tool(() => {
-    study = trials_header + rows_answering("Ann", "resin", answers(4, [(0.2, 16, 0), (0.4, 16, 0)]))
-    expect run_command("- --heights 0.2,0.3,0.4 --wear 0.1", input: study) == CommandResult {
-      stdout: """
-        Recommendation: 0.3 mm in resin. It serves 1 of 1 volunteer.
-        That meets the goal in 100% of resamples.
-
-        The goal is to serve 80% of the volunteers, which takes 1 of 1.
-        Served means feeling the line 90% of the time, apart from guesses and slips.
-        The lines on offer allow for 0.1 mm of wear.
-        The workshop can make 0.2 mm, 0.3 mm, 0.4 mm.
-        A range is the middle 90% of 1000 resamples of the trials, with seed 1.
-
-        Materials, best first
-        resin: 0.3 mm, which serves 1 of 1 volunteer.
-          That meets the goal in 100% of resamples.
-          The goal takes 0.2 mm. Range 0.2 mm to 0.2 mm.
-
-        Lowest reliable height for each volunteer in resin
-        Ann: 0.2 mm, the lowest that they tried.
-          Range 0.2 mm to 0.2 mm. 32 of 32 right, from 0.2 mm to 0.4 mm.
-
-        """,
-    }
-  })
-}
-
-test "with no recommendation, the tallest line is counted once worn" with scenarios {
-  with_tool(() => {
-    study = trials_header + resin_rows + out_of_eight("Cy", "resin", [2, 2, 2, 2])
-    expect run_command("- --heights 0.3,0.4 --wear 0.1", input: study) == CommandResult {
-      stdout: """
-        Recommendation: none. No height that the workshop can make serves enough volunteers.
-
-        The goal is to serve 80% of the volunteers, which takes 3 of 3.
-        Served means feeling the line 90% of the time, apart from guesses and slips.
-        The lines on offer allow for 0.1 mm of wear.
-        The workshop can make 0.3 mm, 0.4 mm.
-        A range is the middle 90% of 1000 resamples of the trials, with seed 1.
-
-        Materials, best first
-        resin: none. The tallest height, 0.4 mm, serves 1 of 3 volunteers.
-          Too few reached reliable detection for any height to do. Not reached in nearly all resamples.
-
-        Lowest reliable height for each volunteer in resin
-        Ann: 0.239 mm. Feels 0.153 mm half the time, and slips on 1% of trials.
-          Range 0.173 mm to 0.345 mm. 25 of 32 right, from 0.1 mm to 0.8 mm.
-        Ben: 0.317 mm. Feels 0.197 mm half the time, and slips on 2% of trials.
-          Range 0.228 mm to 0.44 mm. 23 of 32 right, from 0.1 mm to 0.8 mm.
-        Cy: not served, never reached reliable detection.
-          Not reached in nearly all resamples. 8 of 32 right, from 0.1 mm to 0.8 mm.
-
-        """,
-    }
-  })
-}
-
 test "a wear that isn't a number from 0 up, with up to six places, is refused" with scenarios {
   with_tool(() => {
     study = trials_header + "Ann,resin,0.2,4,yes\n".repeat(8)
@@ -435,14 +131,6 @@ test "a wear that isn't a number from 0 up, with up to six places, is refused" w
   })
 }
 
-test "the largest wear leaves no line to offer" with scenarios {
-  with_tool(() => {
-    largest = "9223372036854.775807"
-    expect first_line("study.csv --heights 0.000001,{largest} --share 1 --wear {largest}")
-      == no_recommendation
-  })
-}
-
 test "the help has --wear and its default" with scenarios {
   with_tool(() => {
     expect run_command("--help").stdout
@@ -450,83 +138,6 @@ test "the help has --wear and its default" with scenarios {
       .has(
         "  --wear MM              the height that a line will lose while it's on show (0 by default)"
       )
-  })
-}
-
-fn from_tenths(count: Int) -> F64 { F64(count) / 10.0 }
-
-test "with wear, each line is offered as a fresh one that much lower would be" with scenarios {
-  with_tool(() => {
-    var rng = random.new(1), safer = 0, elsewhere = 0, refused = 0
-    materials: List<Text> = ["paper", "resin", "vinyl", "wood"]
-    for _ in 0..20 {
-      study = drawn_study(materials, edit rng)
-      options = "--share {[50, 100][rng.below(2)]} --resamples 20"
-      wear = rng.between(1, 5)
-      var offers = List<Offer>()
-      for left in [2, 3, 4, 6, 10] {
-        fresh = run_command("- --heights {from_tenths(left)} {options}", input: study).stdout
-        for material in materials {
-          offers.push(printed_offer(fresh, material, from_tenths(left + wear)))
-        }
-      }
-
-      for _ in 0..10 {
-        var made = copy offers
-        for _ in 0..rng.between(8, 19) { _ = made.remove(rng.below(made.size)) }
-        list = list_header + made.map(line => "{line.material},{line.mm}").join("\n")
-        printed = run_with_list(list, study, "{options} --wear {from_tenths(wear)}").stdout
-        expect_plain_offers(printed, made)
-
-        if printed.contains("95%, use") { safer += 1 }
-        if printed.contains("95%, but") { elsewhere += 1 }
-        if printed.starts_with(no_recommendation) { refused += 1 }
-      }
-    }
-
-    expect safer > 20 and elsewhere > 10 and 3 < refused < 50
-  })
-}
-
-fn best_material(printed: Str) -> Text {
-  ranking = printed.cut_text("Materials, best first\n").1 else panic("there's a ranking")
-  ranking.cut(':').0
-}
-
-test "more wear never lowers the answer, or changes what fingers felt" with scenarios {
-  with_tool(() => {
-    var rng = random.new(1), reranked = 0
-    failed_rows = rows_answering("Ann", "zinc", answers(4, [(0.3, 60, 0), (0.8, 2, 6)]))
-    for _ in 0..20 {
-      study = drawn_study(["paper", "resin"], edit rng) + failed_rows
-      var list: Text = list_header
-      for material in ["paper", "resin", "zinc"] {
-        for _ in 0..3 { list.add("{material},{from_tenths(rng.between(2, 12))}\n") }
-      }
-
-      options = "--share {[50, 100][rng.below(2)]} --resamples 20"
-      fresh = run_with_list(list, study, options).stdout
-      expect fresh.contains("Warning")
-
-      var last_mm = 0.0
-      for wear in ["0", "0.000001", "0.05", "0.1", "0.25", "0.6", "2"] {
-        worn = run_with_list(list, study, "{options} --wear {wear}").stdout
-        mm = printed_heights(worn.lines()[0]).first() else F64.infinity()
-        expect mm >= last_mm
-        last_mm = mm
-
-        expect measurements_in(worn) == measurements_in(fresh)
-        expect lines_starting(worn, "Warning").sorted() == lines_starting(fresh, "Warning").sorted()
-        if best_material(worn) == best_material(fresh) {
-          expect lines_starting(worn, "  Takes").sorted()
-            == lines_starting(fresh, "  Takes").sorted()
-        } else {
-          reranked += 1
-        }
-      }
-    }
-
-    expect 10 < reranked < 70
   })
 }
 

@@ -32,3 +32,14 @@ pub fn printed_heights(text: Str) -> List<F64> {
 
   heights
 }
+
+// The lines that give the share, a threshold or a range, without their order.
+pub fn measurements_in(printed: Str) -> List<Text> {
+  starts: List<Text> = [
+    "The goal", "  The goal", "  Too few", "  Counted", "Ann", "Ben", "  Range", "  Not reached",
+  ]
+  printed.lines()
+    .filter(line => starts.any(start => line.starts_with(start)))
+    .map(line => "{line}")
+    .sorted()
+}

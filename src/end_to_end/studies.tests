@@ -1,14 +1,17 @@
 // The trials and the heights that tests of several subjects share.
+import random
 import /src/analysis
 import /src/bootstrap
 import /src/height { Height }
-import /src/simulated { answers }
+import /src/simulated { Person, answers }
 import /src/test_files { rows_answering, trials_header }
 import /src/trials
 import /src/uncertainty
 
 pub const tenths = "0.2,0.3,0.4,0.5,0.6,0.7,0.8,0.9,1"
 pub const six_heights = "0.2,0.3,0.4,0.5,0.6,0.8"
+
+pub fn from_tenths(count: Int) -> F64 { F64(count) / 10.0 }
 
 // Eight trials with four tiles at each height from 0.1 mm up, of which so many were right.
 pub fn out_of_eight(volunteer: Str, material: Str, right: [Size]) -> Text {
@@ -81,3 +84,16 @@ pub const vinyl_results = """
     Range 0.333 mm to 0.712 mm. 19 of 32 right, from 0.1 mm to 0.8 mm.
 
   """
+
+// Random sessions for Ann and Ben, in each material.
+pub fn drawn_study(materials: [Text], edit rng: random.Rng) -> Text {
+  var study: Text = trials_header
+  for material in materials {
+    for name in ["Ann", "Ben"] {
+      person = Person { half_mm: 0.1 + 0.15 * rng.float() }
+      study.add(rows_answering(name, material, person.session(4, rng.between(3, 8), edit rng)))
+    }
+  }
+
+  study
+}

@@ -1,10 +1,12 @@
 // What a workshop's list does to the report.
+import random
 import server/scenarios { run_command, write_file }
 import /src/main { first_line, report_for, report_with_list, run_with_list, with_tool }
 import /src/simulated { answers }
 import /src/test_files { list_header, rows_answering, rows_never_missing, trials_header }
-import ./reports { no_recommendation, opening_of, saved_report }
-import ./studies { out_of_eight, paper_results, paper_rows, resin_rows, vinyl_rows }
+import ./plain_offers { Offer, expect_plain_offers, printed_offer }
+import ./reports { measurements_in, no_recommendation, opening_of, saved_report }
+import ./studies { drawn_study, out_of_eight, paper_results, paper_rows, resin_rows, vinyl_rows }
 
 test "a line that's only made in another material isn't recommended" with scenarios {
   with_tool(() => {
@@ -91,5 +93,41 @@ test "notes go by kind and then by name, whatever the case or the ranking" with 
       "Note: the workshop makes Brass, but nobody tried it.",
       "",
     ]
+  })
+}
+
+test "any list gets the offers that its lines would one by one, and moves no range" with scenarios {
+  with_tool(() => {
+    var rng = random.new(1), elsewhere = 0, refused = 0
+    materials: List<Text> = ["paper", "resin", "vinyl", "wood"]
+    for _ in 0..30 {
+      study = drawn_study(materials, edit rng)
+      options = "--share {[50, 100][rng.below(2)]} --resamples 20"
+      var offers = List<Offer>(), alone = ""
+      for mm in [0.2, 0.3, 0.4, 0.6, 1.0] {
+        alone = run_command("- --heights {mm} {options}", input: study).stdout
+        offers.append(materials.map(material => printed_offer(alone, material, mm)))
+      }
+
+      for _ in 0..10 {
+        var made = copy offers
+        for _ in 0..rng.between(8, 19) { _ = made.remove(rng.below(made.size)) }
+        var rows = made.map(line => "{line.material.upper_ascii()},{line.mm}")
+        rng.shuffle(edit rows)
+
+        printed = run_with_list(list_header + rows.join("\n"), study, options).stdout
+        expect_plain_offers(printed, made)
+        expect measurements_in(printed) == measurements_in(alone)
+        for material in materials {
+          expect printed.contains("\n{material}: none. The workshop doesn't make it.\n")
+            == made.all(line => line.material != material)
+        }
+
+        if printed.contains("95%, but") { elsewhere += 1 }
+        if printed.starts_with(no_recommendation) { refused += 1 }
+      }
+    }
+
+    expect elsewhere > 20 and 5 < refused < 50
   })
 }
