@@ -97,3 +97,5 @@ pub fn drawn_study(materials: [Text], edit rng: random.Rng) -> Text {
 
   study
 }
+
+pub const example: Str = embed "../../examples/trials.csv"
