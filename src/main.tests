@@ -134,3 +134,23 @@ test "a bad list exits with 2, even if the trials are wrong too" with scenarios 
       == refusal(`the workshop's list: "missing.csv": no such file or folder`)
   })
 }
+
+test "a bad trial after good ones stops the run, but an empty list is named first" with scenarios {
+  with_tool(() => {
+    study = trials_header + "Ann,resin,0.4,4,yes\n".repeat(6) + "Ann,resin,0.4,1,yes\n"
+    expect run_command("- --heights 0.4", input: study) == CommandResult {
+      exit_code: 1,
+      stderr: "touch-threshold: line 8: tiles must be a whole number, 2 or more, but it's \"1\"\n",
+    }
+
+    expect run_with_list(list_header + ",\n", study)
+      == refusal("the workshop's list: there are no lines that can be made")
+  })
+}
+
+test "a missing file of trials is named" with scenarios {
+  with_tool(() => {
+    expect run_command("missing.csv --heights 1")
+      == refusal(`"missing.csv": no such file or folder`)
+  })
+}

@@ -22,6 +22,11 @@ pub fn lines_starting(printed: Str, start: Str) -> List<Text> {
   printed.lines().filter(line => line.starts_with(start)).map(line => "{line}")
 }
 
+pub fn best_material(printed: Str) -> Text {
+  ranking = printed.cut_text("Materials, best first\n").1 else panic("there's a ranking")
+  ranking.cut(':').0
+}
+
 // Every number in the text that's followed by "mm".
 pub fn printed_heights(text: Str) -> List<F64> {
   words = text.words().list()

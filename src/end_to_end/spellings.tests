@@ -2,11 +2,11 @@
 import random
 import unicode
 import server/scenarios { run_command }
-import /src/main { report_for, run_with_list, with_tool }
+import /src/main { report_for, report_with_list, run_with_list, with_tool }
 import /src/simulated { Person, answers }
 import /src/test_files { list_header, rows_answering, trials_header }
 import ./reports { lines_starting, saved_report }
-import ./studies { example, from_tenths, six_heights }
+import ./studies { example, from_tenths, out_of_eight, six_heights }
 
 test "a capital letter in a name doesn't change the safer line" with scenarios {
   with_tool(() => {
@@ -39,6 +39,30 @@ test "names in any case get lower-case draws, and each volunteer their own" with
     printed = report_for(arguments, study)
     expect Set.of(lines_starting(printed, "  Range")).size == names.size
     expect printed == saved_report("spellings/own_draws")
+  })
+}
+
+// Fills in a name that the rows have as `placeholder`, with each of its spellings in turn.
+fn spelled_in_turn(rows: Str, placeholder: Str, spellings: [Str]) -> Text {
+  var written = ""
+  for i, row in rows.lines() {
+    written.add(row.replace(placeholder, spellings[i % spellings.size]) + "\n")
+  }
+
+  written
+}
+
+test "names outside ASCII are matched, within the trials and with the list" with scenarios {
+  with_tool(() => {
+    greek = out_of_eight("WHO", "WHAT", [2, 7, 8, 8])
+    french = out_of_eight("WHO", "WHAT", [2, 5, 8, 8])
+    rows = spelled_in_turn(greek, "WHO", ["Νίκος", "ΝΊΚΟΣ", "Νίκος"])
+      + spelled_in_turn(french, "WHO", ["e\u{301}mile", "Émile", "ÉMILE"])
+    study = trials_header + spelled_in_turn(rows, "WHAT", ["Weißblech", "WEISSBLECH"])
+    printed = report_with_list(list_header + "weissblech,0.4\nweißblech,0.6\n", study)
+    expect printed.lines().has("Recommendation: 0.4 mm in WEISSBLECH. It serves 2 of 2 volunteers.")
+    expect printed.lines().has("In WEISSBLECH, the workshop can make 0.4 mm, 0.6 mm.")
+    expect printed == saved_report("spellings/outside_ascii")
   })
 }
 

@@ -6,7 +6,7 @@ import /src/main { first_line, report_for, with_tool }
 import /src/simulated { Person, answers }
 import /src/test_files { rows_answering, rows_guessing, rows_never_missing, trials_header }
 import ./reports { no_recommendation, printed_heights, saved_report }
-import ./studies { six_heights }
+import ./studies { out_of_eight, six_heights }
 
 // Good answers, whose curve is reliable only above 0.5 mm.
 const late_riser = answers(4, [(0.1, 3, 7), (0.2, 5, 5), (0.3, 5, 5), (0.4, 8, 2), (0.5, 10, 0)])
@@ -16,6 +16,21 @@ test "ten right answers out of ten serve someone at a low reliability too" with 
     study = trials_header + "Ann,resin,0.5,2,yes\n".repeat(10)
     expect first_line("- --heights 0.5 --reliability {each(90, 70, 50)}", study)
       == "Recommendation: 0.5 mm in resin. It serves 1 of 1 volunteer."
+  })
+}
+
+test "at another reliability, seven right answers could be luck and eight can't" with scenarios {
+  with_tool(() => {
+    study = trials_header
+      + out_of_eight("Ann", "resin", [2, 7, 8, 8])
+      + rows_answering("Ben", "resin", answers(2, [(0.1, 5, 5), (0.2, 7, 3), (0.4, 10, 0)]))
+      + rows_answering("Ben", "resin", answers(3, [(0.2, 3, 3), (0.4, 6, 0)]))
+      + "Cy,resin,0.4,2,yes\n".repeat(7)
+      + "Di,resin,0.4,2,yes\n".repeat(8)
+    printed = report_for("- --heights 0.2,0.3,0.4,0.6 --share 50 --reliability 75", study)
+    expect printed.lines().has("Cy: not served, too few right answers to rule out luck.")
+    expect printed.lines().has("Di: 0.4 mm, the lowest that they tried.")
+    expect printed == saved_report("thresholds/could_be_luck")
   })
 }
 

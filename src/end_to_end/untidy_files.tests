@@ -1,11 +1,32 @@
 // Files with notes, stray quote marks and the other things that a spreadsheet leaves in them.
-import server/scenarios { CommandResult, run_command }
-import /src/main { refusal, run_with_list, with_tool }
+import server/scenarios { CommandResult, run_command, write_file }
+import /src/main { refusal, report_for, run_with_list, with_tool }
 import /src/test_files { hidden_row_at, trials_header }
+import ./reports { saved_report }
 import ./studies { example, out_of_eight, six_heights }
 
 const ann_alone = trials_header + out_of_eight("Ann", "resin", [2, 7, 8, 8])
 const noted_header = "volunteer,material,height_mm,tiles,correct,notes\n"
+
+test "an untidy export gives the same report as a tidy file" with scenarios {
+  with_tool(() => {
+    (yes, no) = (["TRUE", "y", "1", "Yes"], ["False", "N", "0", "no"])
+    var export = "\u{feff}||||\r\nCorrect|Note| Tiles |Height_mm|MATERIAL|Volunteer|note\r\n"
+    for i, row in ann_alone.lines()[1..] {
+      answer = if row.ends_with("yes") { yes[i % 4] } else { no[i % 4] }
+      note = if i == 5 { "cold, tired; slow" } else { "" }
+      mm = ["0.1", ["0.2", "0.20000000000000004"][i % 2], "0.4", "0.8"][i / 8]
+      name = if i % 5 == 0 { " Ann " } else { "Ann" }
+      if i == 16 { export.add("||||||\r\n\r\n") }
+      export.add("{answer}|{note}|4|{mm}|resin|{name}|\r\n")
+    }
+
+    write_file("trials.csv", export)
+    printed = report_for("trials.csv --heights 0.2,0.3,0.4")
+    expect printed == report_for("- --heights 0.2,0.3,0.4", ann_alone)
+    expect printed == saved_report("untidy_files/export")
+  })
+}
 
 // Adds a column of notes, which is empty but for these trials. The first trial is number 1.
 fn with_notes(study: Str, notes: [(Int, Str)]) -> Text {

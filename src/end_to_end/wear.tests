@@ -6,7 +6,8 @@ import /src/simulated { answers }
 import /src/test_files { list_header, rows_answering, trials_header }
 import ./plain_offers { Offer, expect_plain_offers, printed_offer }
 import ./reports {
-  lines_starting, measurements_in, no_recommendation, opening_of, printed_heights, saved_report,
+  best_material, lines_starting, measurements_in, no_recommendation, opening_of, printed_heights,
+  saved_report,
 }
 import ./studies {
   drawn_study, from_tenths, out_of_eight, paper_results, paper_rows, resin_results, resin_rows,
@@ -39,6 +40,15 @@ test "wear raises the recommendation and the safer height" with scenarios {
   })
 }
 
+test "with uneven heights, wear takes the next one that will last" with scenarios {
+  with_tool(() => {
+    study = trials_header + resin_rows + paper_rows
+    printed = report_for("- --heights 0.35,0.4,0.7,1 --wear 0.1", study)
+    expect printed.lines().has("Recommendation: 0.7 mm in resin. It serves 2 of 2 volunteers.")
+    expect printed == saved_report("wear/uneven_heights") + resin_results + paper_results
+  })
+}
+
 test "wear is the same in every material of a workshop's list" with scenarios {
   with_tool(() => {
     list = list_header
@@ -48,6 +58,17 @@ test "wear is the same in every material of a workshop's list" with scenarios {
     expect printed.lines().has("resin: 0.6 mm, which serves 2 of 2 volunteers.")
     expect printed.lines().has("swell paper: 0.8 mm, which serves 2 of 2 volunteers.")
     expect printed == saved_report("wear/with_list") + resin_results + paper_results
+  })
+}
+
+test "wear can change which material is best" with scenarios {
+  with_tool(() => {
+    list = list_header + "resin,0.35\nresin,1\nswell paper,0.6\n"
+    study = trials_header + resin_rows + paper_rows
+    printed = report_with_list(list, study, "--wear 0.1")
+    expect best_material(report_with_list(list, study)) == "resin"
+    expect best_material(printed) == "swell paper"
+    expect printed == saved_report("wear/another_material") + paper_results + resin_results
   })
 }
 
@@ -67,6 +88,14 @@ test "with no recommendation, the tallest line is counted once worn" with scenar
     printed = report_for("- --heights 0.3,0.4 --wear 0.1", study)
     expect printed.lines().has("resin: none. The tallest height, 0.4 mm, serves 1 of 3 volunteers.")
     expect printed == saved_report("wear/tallest_line")
+  })
+}
+
+test "a line that wears away serves nobody" with scenarios {
+  with_tool(() => {
+    printed = report_for("- --heights 0.2,0.4 --wear 0.4", trials_header + resin_rows)
+    expect printed.lines().has("resin: none. The tallest height, 0.4 mm, serves 0 of 2 volunteers.")
+    expect printed == saved_report("wear/worn_away") + resin_results
   })
 }
 
@@ -109,11 +138,6 @@ test "with wear, each line is offered as a fresh one that much lower would be" w
 
     expect safer > 20 and elsewhere > 10 and 3 < refused < 50
   })
-}
-
-fn best_material(printed: Str) -> Text {
-  ranking = printed.cut_text("Materials, best first\n").1 else panic("there's a ranking")
-  ranking.cut(':').0
 }
 
 test "more wear never lowers the answer, or changes what fingers felt" with scenarios {
