@@ -45,49 +45,30 @@ fn finding_for(tried: Series?, reliability: Reliability) -> Finding {
   threshold.find(series, reliability)
 }
 
-// Only someone who tried the material and gave convincing answers has a threshold, and it's among
-// the heights that they got right.
-spec fn is_supported(finding: Finding, tried: Series?, reliability: Reliability) -> Bool {
-  :reached(height, _) = finding else return true
-  series = tried else return false
-  evidence.is_convincing(series, reliability) and threshold.is_among_right_answers(height, series)
-}
-
-// The outcome is about every volunteer, and its height is the right one for their thresholds,
-// among those that the workshop makes in its material.
-pub spec fn is_judged(outcome: Outcome, workshop: Workshop, goal: Goal) -> Bool {
-  outcome.findings.size == outcome.material.series.size
-    and every i, finding in outcome.findings {
-      is_supported(finding, outcome.material.series[i], goal.reliability)
-    }
-    and every line: Height {
-      outcome.available.has(line) == workshop.makes(outcome.material.name, line)
-    }
-    and panel.is_lowest_serving(
-      outcome.height,
-      outcome.findings.map(finding => finding.threshold()),
-      outcome.available,
-      goal.share,
-      goal.wear,
-    )
-}
-
-// The workshop makes this line in the outcome's very material, and it serves the share once worn.
-pub spec fn Outcome.would_do(self, line: Height, workshop: Workshop, goal: Goal) -> Bool {
-  workshop.makes(@material.name, line)
-    and panel.serves_share(
-      @findings.map(finding => finding.threshold()),
-      line - goal.wear,
-      goal.share,
-    )
-}
-
+// The claims here are about one outcome, and those on `rank` are about the whole ranking. Each
+// comment begins with the name of the promise in README.md that its claims carry.
 fn judge(material: Material, workshop: Workshop, goal: Goal) -> Outcome {
-  claim is_judged(result, workshop, goal) and identical(result.material, material)
+  claim identical(result.material, material)
+
+  // "Thresholds": none is dropped, or found with another reliability or a resample's search. Nor
+  // does one depend on the workshop or the wear.
   claim every i, tried in material.series {
     if tried is some(series) {
       result.findings[i].threshold() == threshold.find(series, goal.reliability).threshold()
     }
+  }
+
+  // "The height": it's the lowest that would do, and wear never takes it from the share.
+  claim is_judged(result, workshop, goal)
+  claim result.has_wear_to_spare(goal)
+
+  // "The count": it's the worn line's.
+  claim result.served == result.served_once_worn(goal.wear)
+
+  // "What the goal takes": it counts everyone too, and has no wear added.
+  claim every height: Height {
+    panel.is_served(result.needed, height)
+      == panel.serves_share(result.thresholds(), height, goal.share)
   }
 
   findings = parallel.filled_by(material.series.size, i => {
@@ -123,88 +104,22 @@ fn Outcome.beats(self, other: Outcome) -> Bool {
 
 // Returns an outcome for each material, best first. The first one's height is the recommendation.
 pub fn rank(study: Study, workshop: Workshop, goal: Goal) -> List<Outcome> {
+  // "The ranking": it has every tried material, just as `judge` judged it.
   claim result.size == study.materials.size
   claim every material in study.materials {
     any outcome in result { identical(outcome.material, material) }
   }
 
   claim every outcome in result {
-    any material in study.materials { identical(outcome.material, material) }
+    any material in study.materials { identical(outcome, judge(material, workshop, goal)) }
   }
 
-  claim every outcome in result {
-    is_judged(outcome, workshop, goal) and outcome.findings.size == study.volunteers.size
-  }
+  claim every i in 1..result.size { result[i].may_follow(result[i - 1]) }
 
-  // The share never loses a line to wear: that many volunteers have at least the wear to spare.
-  claim every outcome in result {
-    if outcome.height is some(height) {
-      outcome.findings.count(finding => {
-        finding is :reached(needed, _) and height - needed >= goal.wear
-      }) * 100 >= study.volunteers.size * goal.share
-    }
-  }
+  // "The share": it's of every volunteer in the study.
+  claim every outcome in result { outcome.findings.size == study.volunteers.size }
 
-  // The count that the report gives is the worn line's, and it breaks a tie between heights.
-  claim every outcome in result {
-    if outcome.height is some(height) {
-      outcome.served == outcome.findings.count(
-        finding => finding is :reached(needed, _) and needed <= height - goal.wear
-      )
-    }
-  }
-
-  // With no height, it's the count at the tallest that can be made.
-  claim every outcome in result {
-    if outcome.height is none and outcome.tallest() is some(tallest) {
-      outcome.served == outcome.findings.count(
-        finding => finding is :reached(needed, _) and needed <= tallest - goal.wear
-      )
-    }
-  }
-
-  // The height that the goal is said to take counts everyone too, and has no wear added.
-  claim every outcome in result {
-    every height: Height {
-      panel.is_served(outcome.needed, height) == panel.serves_share(
-        outcome.findings.map(finding => finding.threshold()),
-        height,
-        goal.share,
-      )
-    }
-  }
-
-  claim every i in 1..result.size {
-    not is_lower(result[i].height, result[i - 1].height)
-      and if result[i].height == result[i - 1].height { result[i].served <= result[i - 1].served }
-  }
-
-  // Nobody's threshold is dropped, or found with another reliability or a resample's search. Nor
-  // does it depend on the workshop.
-  claim every outcome in result {
-    every i, tried in outcome.material.series {
-      if tried is some(series) {
-        outcome.findings[i].threshold() == threshold.find(series, goal.reliability).threshold()
-      }
-    }
-  }
-
-  claim every outcome in result {
-    if outcome.height is some(other) { result[0].height is some(best) and best <= other }
-  }
-
-  // Materials that aren't made have no height, and come last, in order of exact need.
-  claim every outcome in result {
-    if outcome.available.is_empty() { outcome.height is none and outcome.served == 0 }
-  }
-
-  claim every i in 1..result.size {
-    if result[i - 1].available.is_empty() {
-      result[i].available.is_empty() and not is_lower(result[i].needed, result[i - 1].needed)
-    }
-  }
-
-  // No line that would do is passed over for a taller one, or for none.
+  // "The recommendation": no line that would do is passed over for a taller one, or for none.
   claim every outcome in result {
     every line: Height {
       if outcome.would_do(line, workshop, goal) { result[0].height is some(best) and best <= line }
@@ -216,7 +131,67 @@ pub fn rank(study: Study, workshop: Workshop, goal: Goal) -> List<Outcome> {
   outcomes
 }
 
-// Nothing calls this. It's here for its claim, in which none is above every height.
+// The terms that the claims use.
+
+spec fn Outcome.thresholds(self) -> [Threshold] { @findings.map(finding => finding.threshold()) }
+
+// Only someone who tried the material and gave convincing answers has a threshold, and it's among
+// the heights that they got right.
+spec fn is_supported(finding: Finding, tried: Series?, reliability: Reliability) -> Bool {
+  :reached(height, _) = finding else return true
+  series = tried else return false
+  evidence.is_convincing(series, reliability) and threshold.is_among_right_answers(height, series)
+}
+
+// The outcome is about every volunteer, and its height is the right one for their thresholds,
+// among those that the workshop makes in its material.
+pub spec fn is_judged(outcome: Outcome, workshop: Workshop, goal: Goal) -> Bool {
+  outcome.findings.size == outcome.material.series.size
+    and every i, finding in outcome.findings {
+      is_supported(finding, outcome.material.series[i], goal.reliability)
+    }
+    and every line: Height {
+      outcome.available.has(line) == workshop.makes(outcome.material.name, line)
+    }
+    and panel.is_lowest_serving(
+      outcome.height,
+      outcome.thresholds(),
+      outcome.available,
+      goal.share,
+      goal.wear,
+    )
+}
+
+// The workshop makes this line in the outcome's very material, and it serves the share once worn.
+pub spec fn Outcome.would_do(self, line: Height, workshop: Workshop, goal: Goal) -> Bool {
+  workshop.makes(@material.name, line)
+    and panel.serves_share(@thresholds(), line - goal.wear, goal.share)
+}
+
+// At least the share of the volunteers could lose the wear from the height, and still feel it.
+spec fn Outcome.has_wear_to_spare(self, goal: Goal) -> Bool {
+  height = @height else return true
+  @findings.count(finding => finding is :reached(needed, _) and height - needed >= goal.wear) * 100
+    >= @findings.size * goal.share
+}
+
+// With no height, this counts at the tallest line. A material that isn't made serves nobody.
+spec fn Outcome.served_once_worn(self, wear: Wear) -> Int {
+  line = (@height else @tallest()) else return 0
+  @findings.count(finding => finding is :reached(needed, _) and needed <= line - wear)
+}
+
+// The order is by height, with none last, and then by how many are served. Materials that aren't
+// made come after all others, in order of exact need.
+spec fn Outcome.may_follow(self, earlier: Outcome) -> Bool {
+  not is_lower(@height, earlier.height)
+    and (if @height == earlier.height { @served <= earlier.served })
+    and if earlier.available.is_empty() {
+      @available.is_empty() and not is_lower(@needed, earlier.needed)
+    }
+}
+
+// "Wear": nothing calls this. It's here for its claim, in which none is above every height.
 pub fn more_wear_is_never_lower(study: Study, workshop: Workshop, goal: Goal, more: Wear) -> Bool {
   require more >= goal.wear and study.materials.size > 0
 
@@ -226,10 +201,7 @@ pub fn more_wear_is_never_lower(study: Study, workshop: Workshop, goal: Goal, mo
   best = rank(study, workshop, Goal { ..goal, wear: more })[0]
   prove any outcome in with_less { identical(outcome.material, best.material) }
   prove every outcome in with_less {
-    if identical(outcome.material, best.material) {
-      outcome.findings.map(finding => finding.threshold())
-        == best.findings.map(finding => finding.threshold())
-    }
+    if identical(outcome.material, best.material) { outcome.thresholds() == best.thresholds() }
   }
 
   prove if best.height is some(line) {

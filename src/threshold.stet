@@ -78,10 +78,10 @@ pub fn find(
     )
   }
 
+  // Unconvincing answers give no threshold, for one of these two reasons.
   claim (result is :not_reached(:too_many_misses))
     == not evidence.is_good_enough(series, reliability)
 
-  claim if not evidence.is_convincing(series, reliability) { result is :not_reached(_) }
   claim (result is :not_reached(:could_be_luck))
     == (evidence.is_good_enough(series, reliability)
       and not evidence.is_convincing(series, reliability))
