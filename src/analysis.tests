@@ -10,7 +10,7 @@ fn ranking_in(
     share,
     reliability: 90,
     wear,
-  }).map(outcome => (outcome.material.name, outcome.height, outcome.served))
+  }).map(outcome => (outcome.material.name.spelling, outcome.height, outcome.served))
 }
 
 fn ranking(rows: [Text], share: Share, wear: Wear = 0) -> List<(Text, Height?, Size)> {

@@ -4,6 +4,7 @@ import printf
 import ./analysis { Goal, Outcome }
 import ./bootstrap { Plan, Range }
 import ./height { Height, Wear, with_unit }
+import ./names { Name }
 import ./panel
 import ./section { Section, lowest_safe_line }
 import ./threshold { Finding, Shortfall }
@@ -13,7 +14,7 @@ import ./warnings { Score }
 import ./workshop { Workshop }
 
 // Names come from the file, and mustn't be able to add lines or control the terminal.
-fn printable(name: Str) -> Text { printf.replace_control_chars(name) }
+fn printable(name: Name) -> Text { printf.replace_control_chars(name.spelling) }
 
 fn serves(outcome: Outcome) -> Text {
   "serves {outcome.served} of {outcome.findings.size.with_noun("volunteer", "volunteers")}"
@@ -61,12 +62,12 @@ fn note_lines(study: Study, workshop: Workshop) -> List<Text> {
   lines
 }
 
-fn warning(volunteer: Str, material: Str, score: Score) -> Text {
+fn warning(volunteer: Name, material: Name, score: Score) -> Text {
   "Warning: {printable(volunteer)} missed {score.missed} of {score.total} trials "
     + "at {with_unit(score.height)} in {printable(material)}, a height that counts as serving them."
 }
 
-fn warning_lines(volunteers: [Text], outcome: Outcome) -> List<Text> {
+fn warning_lines(volunteers: [Name], outcome: Outcome) -> List<Text> {
   var lines = List<Text>()
   for i, name in volunteers {
     series = outcome.material.series[i] else continue
@@ -201,7 +202,7 @@ fn describe_finding(finding: Finding, tried: Series?) -> Text {
   }
 }
 
-fn volunteer_lines(volunteers: [Text], section: Section) -> List<Text> {
+fn volunteer_lines(volunteers: [Name], section: Section) -> List<Text> {
   var lines = List<Text>()
   for i, name in volunteers {
     tried = section.outcome.material.series[i]

@@ -1,3 +1,4 @@
+import ./names { Name }
 import ./panel { Threshold }
 import ./trials { Material }
 
@@ -9,7 +10,7 @@ fn section_of(
   wear: Wear = 0,
 ) -> Section {
   height = panel.lowest_serving([needed], available, 100, wear)
-  material = Material { name: "a", series: [] }
+  material = Material { name: Name("a"), series: [] }
   Section {
     outcome: Outcome { material, findings: [], available, height, served: 0, needed },
     uncertainty: Uncertainty { ranges: [], needed: List.filled(19, resampled) + [none] },

@@ -120,25 +120,3 @@ pub fn each_row(text: Str, columns: [Column], handle: fn(Row) fails Problem) {
     fail Problem.not_csv(e)
   }
 }
-
-pub fn read_name(text: Str) -> Text? {
-  if text.is_empty() { none } else { text }
-}
-
-// The names that have been seen, by a key that ignores case.
-pub type Names { spellings: Map<Text, Text> }
-
-pub fn Names.new() -> Names { Names { spellings: Map() } }
-
-// Returns the name's key. The spelling that's kept is the first alphabetically, and not the first
-// in the file, so that the order of the rows doesn't matter.
-pub fn Names.add(edit self, name: Str) -> Text {
-  key = unicode.name_key(name)
-  edit spelling = @spellings.get_or_insert(key, name)
-  if name < spelling { spelling = name }
-  key
-}
-
-pub fn Names.in_order(self) -> List<MapEntry<Text, Text>> {
-  @spellings.entry_list().sorted_by(entry => entry.key[..])
-}

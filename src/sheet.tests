@@ -1,4 +1,5 @@
 import random
+import ./names
 import ./test_files { complaint, hidden_row_at, list_header }
 
 const separators: List<Text> = [",", ";", "\t", "|"]
@@ -6,7 +7,11 @@ const separators: List<Text> = [",", ";", "\t", "|"]
 // Like the readers of both files, this refuses one that has no rows.
 fn materials_in(text: Str) -> List<Text> {
   var found = List<Text>()
-  each_row(text, [:material, :made_height], row => found.push(row.read_cell(:material, read_name)))
+  each_row(
+    text,
+    [:material, :made_height],
+    row => found.push(row.read_cell(:material, names.read_name).spelling),
+  )
   if found.is_empty() { fail Problem.no_lines }
   found
 }

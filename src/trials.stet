@@ -1,7 +1,7 @@
 // Reads a CSV file of trials, and tallies them by material and volunteer.
-import unicode
 import ./height { Height }
-import ./sheet { Column, Names }
+import ./names { Name, Names }
+import ./sheet { Column }
 
 pub type Tiles = Int where it >= 2
 
@@ -14,15 +14,15 @@ pub type Series = List<Tally>
   where it.size > 0 and every i in 1..it.size { it[i - 1].height <= it[i].height }
 
 // `series` has a place for each volunteer in the study, which is none if they didn't try it.
-pub data Material { name: Text, series: List<Series?> }
+pub data Material { name: Name, series: List<Series?> }
 
 // Volunteers and materials are in order of name, so nothing here depends on the order of the rows.
-pub type Study { pub readonly volunteers: List<Text>, pub readonly materials: List<Material> }
+pub type Study { pub readonly volunteers: List<Name>, pub readonly materials: List<Material> }
   claim every material in @materials { material.series.size == @volunteers.size }
 
-// Returns each material's spelling, by the key of its name, and in that order.
-pub fn Study.material_names(self) -> Map<Text, Text> {
-  Map.of(@materials, material => (unicode.name_key(material.name), material.name))
+// Returns each material's name, by its key, and in that order.
+pub fn Study.material_names(self) -> Map<Text, Name> {
+  Map.of(@materials, material => (material.name.key, material.name))
 }
 
 pub fn trial_count(tallies: [Tally]) -> Int { tallies.sum(tally => tally.right + tally.wrong) }
@@ -45,7 +45,7 @@ pub fn span_got_right(series: Series) -> (Height, Height)? {
 
 const columns: List<Column> = [:volunteer, :material, :tried_height, :tiles, :correct]
 
-data Trial { volunteer: Text, material: Text, height: Height, tiles: Tiles, is_right: Bool }
+data Trial { volunteer: Name, material: Name, height: Height, tiles: Tiles, is_right: Bool }
 
 fn read_answer(text: Str) -> Bool? {
   match text.lower_ascii() {
@@ -57,8 +57,8 @@ fn read_answer(text: Str) -> Bool? {
 
 fn read_trial(row: sheet.Row) -> Trial {
   Trial {
-    volunteer: row.read_cell(:volunteer, sheet.read_name),
-    material: row.read_cell(:material, sheet.read_name),
+    volunteer: row.read_cell(:volunteer, names.read_name),
+    material: row.read_cell(:material, names.read_name),
     height: row.read_cell(:tried_height, height.read_rounded),
     tiles: row.read_cell(:tiles, text => Tiles.of(try text.to_int())),
     is_right: row.read_cell(:correct, read_answer),
@@ -74,15 +74,15 @@ type Ledger {
   tallies: Map<(Text, Text), Tallies> = Map(),
 }
 
-fn Ledger.add(edit self, trial: Trial) {
+fn Ledger.add(edit self, take trial: Trial) {
   pair = (@materials.add(trial.material), @volunteers.add(trial.volunteer))
   empty = Tally { height: trial.height, tiles: trial.tiles }
   edit tally = @tallies.get_or_insert(pair, Map()).get_or_insert((trial.height, trial.tiles), empty)
   if trial.is_right { tally.right += 1 } else { tally.wrong += 1 }
 }
 
-fn Ledger.series(self, material: Text, volunteer: Text) -> Series? {
-  tallies = try @tallies.get((material, volunteer))
+fn Ledger.series(self, material: Name, volunteer: Name) -> Series? {
+  tallies = try @tallies.get((material.key, volunteer.key))
   Series.of(tallies.values().sorted_by(tally => (tally.height, tally.tiles)))
     else panic("a pair has a tally from its first trial on, and they were just sorted")
 }
@@ -90,11 +90,11 @@ fn Ledger.series(self, material: Text, volunteer: Text) -> Series? {
 fn Ledger.study(self) -> Study {
   volunteers = @volunteers.in_order()
   materials = @materials.in_order().map(material => Material {
-    name: material.value,
-    series: volunteers.map(volunteer => @series(material.key, volunteer.key)),
+    name: material,
+    series: volunteers.map(volunteer => @series(material, volunteer)),
   })
 
-  Study { volunteers: volunteers.map(volunteer => volunteer.value), materials }
+  Study { volunteers, materials }
 }
 
 pub fn read_study(text: Str) -> Study {

@@ -12,8 +12,8 @@ test "trials are tallied by material, volunteer, height and tiles" {
       Bo,paper,1,4,0
       """
   )
-  expect study.volunteers == ["Ann", "Bo"]
-  expect study.materials.map(material => material.name) == ["paper", "resin"]
+  expect study.volunteers == [Name("Ann"), Name("Bo")]
+  expect study.materials.map(material => material.name.spelling) == ["paper", "resin"]
   expect study.materials[0].series[0] is none
   expect study.materials[0].series[1] == [Tally { height: 1, tiles: 4, wrong: 1 }]
   expect study.materials[1].series[0] == [
@@ -25,7 +25,7 @@ test "trials are tallied by material, volunteer, height and tiles" {
 
 test "a name is the same whatever its case and the spaces around it" {
   study = read_study(trials_header + "émile,resin,1,2,y\n Émile ,RESIN,1,2,y\n")
-  expect study.volunteers == ["Émile"]
+  expect study.volunteers == [Name("Émile")]
   expect study.materials.size == 1
 }
 
@@ -96,9 +96,10 @@ test "each trial is counted for its own volunteer, material, height and tiles" (
   study = read_study(file_of(rows))
   for material in study.materials {
     for i, tried in material.series {
-      is_bob = study.volunteers[i] == "Bob"
-      theirs =
-        rows.filter(row => "m{row.material}" == material.name and (row.volunteer == 2) == is_bob)
+      is_bob = study.volunteers[i].spelling == "Bob"
+      theirs = rows.filter(
+        row => "m{row.material}" == material.name.spelling and (row.volunteer == 2) == is_bob
+      )
       expect (tried is none) == theirs.is_empty()
       series = tried else continue
       expect trial_count(series) == theirs.size

@@ -1,8 +1,8 @@
 // Repeats a material's judgment on each resample of its volunteers' trials.
-import unicode
 import ./analysis { Goal }
 import ./bootstrap { Plan, Range }
 import ./height { Height, Wear }
+import ./names { Name }
 import ./panel { Share, Threshold }
 import ./trials { Material }
 
@@ -14,12 +14,8 @@ pub data Uncertainty {
   needed: List<Threshold>,  // the height that the share needs, in each resample
 }
 
-// One lower-case spelling for all that count as this name. The key alone isn't quite that, since it
-// writes every Greek sigma as σ. Lowering a capital one gives the ς that ends a word.
-fn in_lower_case(name: Str) -> Text { unicode.lower(unicode.name_key(name).replace("σ", "Σ")) }
-
 // This is told nothing of the workshop, so that what it makes can't change a resample.
-pub fn measure(volunteers: [Text], material: Material, goal: Goal, plan: Plan) -> Uncertainty {
+pub fn measure(volunteers: [Name], material: Material, goal: Goal, plan: Plan) -> Uncertainty {
   claim before bootstrap.thresholds(_, _, reliability, used) {
     reliability == goal.reliability and used == plan
   }
@@ -33,7 +29,7 @@ pub fn measure(volunteers: [Text], material: Material, goal: Goal, plan: Plan) -
 
   by_volunteer = List.filled_by(volunteers.size, i => {
     series = material.series[i] else return List<Threshold>.filled(plan.resamples, none)
-    label = "{in_lower_case(material.name)}\n{in_lower_case(volunteers[i])}"
+    label = "{material.name.in_lower_case()}\n{volunteers[i].in_lower_case()}"
     bootstrap.thresholds(series, label, goal.reliability, plan)
   })
 
@@ -67,7 +63,7 @@ pub fn Uncertainty.safe_height(self, available: [Height], wear: Wear) -> Height?
 }
 
 // Nothing calls this. It's here for its claim.
-pub fn wear_moves_no_range(volunteers: [Text], material: Material, goal: Goal, plan: Plan) -> Bool {
+pub fn wear_moves_no_range(volunteers: [Name], material: Material, goal: Goal, plan: Plan) -> Bool {
   claim result
 
   measure(volunteers, material, goal, plan)

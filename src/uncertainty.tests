@@ -39,14 +39,6 @@ test "a volunteer's range doesn't depend on who else took part" {
     == measured([rows_never_missing("Ann", "a", 0.1), rising], 50).ranges[1]
 }
 
-test in_lower_case {
-  "Swell Paper"  => "swell paper"
-  "E\u{301}mile" => "émile"
-  "ΣΤΑΎΡΟΣ Κ"    => "σταύρος κ"
-  "ışık"         => "ışık"
-  "Weiß"         => "weiss"
-}
-
 test "materials are compared resample by resample, and a tie counts for neither" {
   a = Uncertainty { ranges: [], needed: [0.1, 0.2, 0.3, 0.4, none, none] }
   b = Uncertainty { ranges: [], needed: [0.2, 0.2, 0.4, none, none, 0.1] }

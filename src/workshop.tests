@@ -8,25 +8,25 @@ fn listings_of(text: Str) -> List<Listing> {
 
 test "materials are in order of name, ignoring case, with each height once and the lowest first" {
   expect listings_of(list_header + "resin,0.8\nacrylic,1\n Resin ,0.3\nresin,0.80\n") == [
-    Listing { material: "acrylic", heights: [1] },
-    Listing { material: "Resin", heights: [0.3, 0.8] },
+    Listing { material: Name("acrylic"), heights: [1] },
+    Listing { material: Name("Resin"), heights: [0.3, 0.8] },
   ]
 }
 
 test "a material is found whatever its case, and however its accents were typed" {
   made = read_list(list_header + "Résine,0.3\n")
-  expect made.heights_in(each("résine", "RÉSINE", "re\u{301}sine")) == [0.3]
-  expect made.heights_in("resine") == []
+  expect made.heights_in(Name(each("résine", "RÉSINE", "re\u{301}sine"))) == [0.3]
+  expect made.heights_in(Name("resine")) == []
 }
 
 test "a spreadsheet's export is read, and the trials' columns mean nothing in it" {
   text = "\u{feff},,\r\ntiles, Height_mm ,Tiles,MATERIAL\r\n\r\nx, 0.3 ,,\"resin\"\r\n,,,,,\r\n"
   expect listings_of(text.replace(",", each(",", ";", "\t", "|")))
-    == [Listing { material: "resin", heights: [0.3] }]
+    == [Listing { material: Name("resin"), heights: [0.3] }]
 }
 
 test "a height is never rounded" {
-  expect read_list(list_header + "resin,0.399999").heights_in("resin") == [0.399999]
+  expect read_list(list_header + "resin,0.399999").heights_in(Name("resin")) == [0.399999]
   cell = each("0.1234567", "0.30000000000000004", "0", "-1", "", "0.3mm", "nan")
   expect complaint(read_list, list_header + "resin,{cell}")
     == "line 2: height_mm must be a number above 0 with up to six places, such as 0.25, "
@@ -55,8 +55,8 @@ type Pick = Int where 0 <= it <= 3
 data Line { name: Pick, step: Pick }
 
 fn file_of(lines: [Line]) -> Text {
-  names = ["a", "A", "b", "B"]
-  list_header + lines.map(line => "{names[line.name]},{line.step + 1}\n").join("")
+  spellings = ["a", "A", "b", "B"]
+  list_header + lines.map(line => "{spellings[line.name]},{line.step + 1}\n").join("")
 }
 
 test "a line can be made just if it has a row, in whatever order the rows come" (
@@ -68,7 +68,7 @@ test "a line can be made just if it has a row, in whatever order the rows come" 
   text = file_of(lines)
   for number, material in ["a", "b"] {
     for step in 0..4 {
-      expect read_list(text).heights_in(material).has(height.Millimeters(step + 1))
+      expect read_list(text).heights_in(Name(material)).has(height.Millimeters(step + 1))
         == lines.any(line => line.name / 2 == number and line.step == step)
     }
   }
