@@ -7,9 +7,9 @@ import ./height { Height, Wear, with_unit }
 import ./names { Name }
 import ./panel
 import ./section { Section, lowest_safe_line }
-import ./threshold { Finding, Shortfall }
+import ./threshold { Finding, Shape, Shortfall }
 import ./trials { Series, Study }
-import ./uncertainty
+import ./uncertainty { safe_percent }
 import ./warnings { Score }
 import ./workshop { Workshop }
 
@@ -27,19 +27,27 @@ fn recommendation(best: Outcome) -> Text {
   "Recommendation: {with_unit(height)} in {printable(best.material.name)}. It {serves(best)}."
 }
 
-// `others` is where to look for a safe line, if this material has none.
-fn describe_confidence(height: Height, wear: Wear, section: Section, others: [Section]) -> Text {
-  percent = section.uncertainty.percent_meeting_goal(height, wear)
-  held = "That meets the goal in {percent}% of resamples."
-  wanted = "{uncertainty.safe_percent}%"
-  if section.safe_height(wear) is some(safe) {
-    return if safe == height { held } else { "{held} To get to {wanted}, use {with_unit(safe)}." }
+fn how_often_met(height: Height, wear: Wear, section: Section) -> Text {
+  "That meets the goal in {section.uncertainty.percent_meeting_goal(height, wear)}% of resamples."
+}
+
+const no_safe_height = "No available height in this material gets to {safe_percent}%"
+
+fn describe_confidence(height: Height, wear: Wear, section: Section) -> Text {
+  met = how_often_met(height, wear, section)
+  safe = section.safe_height(wear) else return "{met} {no_safe_height}."
+  if safe == height { met } else { "{met} To get to {safe_percent}%, use {with_unit(safe)}." }
+}
+
+// Only the opening paragraph looks for a safe line in the other materials.
+fn opening_confidence(height: Height, wear: Wear, best: Section, others: [Section]) -> Text {
+  if best.safe_height(wear) is none and lowest_safe_line(others, wear) is some(line) {
+    material = printable(others[line.place].outcome.material.name)
+    return "{how_often_met(height, wear, best)} {no_safe_height}, "
+      + "but {with_unit(line.height)} in {material} does."
   }
 
-  falls_short = "{held} No available height in this material gets to {wanted}"
-  line = lowest_safe_line(others, wear) else return "{falls_short}."
-  material = others[line.place].outcome.material.name
-  "{falls_short}, but {with_unit(line.height)} in {printable(material)} does."
+  describe_confidence(height, wear, best)
 }
 
 // A material that's in only one of the two files may be misspelled there.
@@ -124,7 +132,7 @@ fn material_lines(section: Section, wear: Wear) -> List<Text> {
   var lines = List<Text>()
   if outcome.height is some(height) {
     lines.push("{name}: {with_unit(height)}, which {serves(outcome)}.")
-    lines.push("  {describe_confidence(height, wear, section, others: [])}")
+    lines.push("  {describe_confidence(height, wear, section)}")
   } else if outcome.tallest() is some(tallest) {
     lines.push("{name}: none. The tallest height, {with_unit(tallest)}, {serves(outcome)}.")
   } else {
@@ -158,15 +166,21 @@ fn comparison(section: Section, best: Section) -> Text {
     + "and a lower one in {lower}%."
 }
 
-table explain(shortfall: Shortfall) -> Str {
-  :not_tried       => "didn't try it"
-  :too_many_misses => "never reached reliable detection"
-  :could_be_luck   => "too few right answers to rule out luck"
-  :above_right     => "good answers, but their curve is reliable only above the tallest line that they got right"
+fn not_served(shortfall: Shortfall) -> Text {
+  reason = match shortfall {
+    :not_tried => "didn't try it"
+    :too_many_misses => "never reached reliable detection"
+    :could_be_luck => "too few right answers to rule out luck"
+    :curve_needs_taller_line => {
+      "good answers, but their curve is reliable only above the tallest line that they got right"
+    }
+  }
+
+  "not served, {reason}."
 }
 
 fn describe_trials(series: Series) -> Text {
-  (lowest, tallest) = (series[0].height, series[series.size - 1].height)
+  (lowest, tallest) = (trials.lowest_tried(series), trials.tallest_tried(series))
   span = if lowest == tallest {
     "at {with_unit(lowest)}"
   } else {
@@ -180,35 +194,36 @@ fn is_lowest_right(height: Height, series: Series) -> Bool {
   trials.span_got_right(series) is some((lowest, _)) and height == lowest
 }
 
-fn describe_finding(finding: Finding, tried: Series?) -> Text {
-  match finding {
-    :not_reached(shortfall) => "not served, {explain(shortfall)}."
-    :reached(height, _) if tried is some(series) and height == series[0].height => {
-      "{with_unit(height)}, the lowest that they tried."
-    }
-    :reached(height, _) if tried is some(series) and is_lowest_right(height, series) => {
-      "{with_unit(height)}, the lowest that they got right."
-    }
-    :reached(height, shape) => {
-      half = if tried is some(series) and shape.half_felt == series[0].height {
-        "their lowest line at least"
-      } else {
-        with_unit(shape.half_felt)
-      }
+fn describe_threshold(height: Height, shape: Shape, series: Series) -> Text {
+  lowest_tried = trials.lowest_tried(series)
+  mm = with_unit(height)
+  if height == lowest_tried { return "{mm}, the lowest that they tried." }
+  if is_lowest_right(height, series) { return "{mm}, the lowest that they got right." }
 
-      "{with_unit(height)}. Feels {half} half the time, "
-        + "and slips on {(shape.slip * 100.0).to_fixed(0)}% of trials."
-    }
+  half = if shape.half_felt == lowest_tried {
+    "their lowest line at least"
+  } else {
+    with_unit(shape.half_felt)
+  }
+
+  "{mm}. Feels {half} half the time, and slips on {(shape.slip * 100.0).to_fixed(0)}% of trials."
+}
+
+fn describe_finding(finding: Finding, series: Series) -> Text {
+  match finding {
+    :reached(height, shape) => describe_threshold(height, shape, series)
+    :not_reached(shortfall) => not_served(shortfall)
   }
 }
 
 fn volunteer_lines(volunteers: [Name], section: Section) -> List<Text> {
   var lines = List<Text>()
   for i, name in volunteers {
-    tried = section.outcome.material.series[i]
-    lines.push("{printable(name)}: {describe_finding(section.outcome.findings[i], tried)}")
-    if tried is some(series) {
+    if section.outcome.material.series[i] is some(series) {
+      lines.push("{printable(name)}: {describe_finding(section.outcome.findings[i], series)}")
       lines.push("  {describe_range(section.uncertainty.ranges[i])} {describe_trials(series)}")
+    } else {
+      lines.push("{printable(name)}: {not_served(:not_tried)}")
     }
   }
 
@@ -228,7 +243,7 @@ pub fn write(
   best = sections[0]
   var lines: List<Text> = [recommendation(best.outcome)]
   if best.outcome.height is some(height) {
-    lines.push(describe_confidence(height, goal.wear, best, others: sections[1..]))
+    lines.push(opening_confidence(height, goal.wear, best, others: sections[1..]))
   }
 
   lines.append(note_lines(study, workshop))

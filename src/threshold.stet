@@ -8,9 +8,9 @@ import ./trials { Series, Tally }
 // Why a volunteer has no threshold.
 pub type Shortfall =
   | not_tried
-  | too_many_misses  // Their answers never got to the reliable rate.
-  | could_be_luck    // Their answers got there, but in too few trials to rule out guessing.
-  | above_right      // Their answers were convincing, but their curve gets there too late.
+  | too_many_misses          // Their answers never got to the reliable rate.
+  | could_be_luck            // Their answers got there, but in too few trials to rule out luck.
+  | curve_needs_taller_line  // Their curve gets there only above every line that they got right.
 
 // What else a volunteer's curve says. Its height is from their lowest line up to their threshold.
 pub data Shape { half_felt: Height, slip: F64 }
@@ -73,7 +73,7 @@ pub fn find(
     follows_curve(
       shape.half_felt,
       curve.fit(series, prior, search).height_felt(0.5),
-      series[0].height,
+      trials.lowest_tried(series),
       height,
     )
   }
@@ -109,8 +109,8 @@ pub fn find(
     trials.span_got_right(series) else panic("convincing answers include a right one")
   fitted = curve.fit(series, prior, search)
   height = kept_between(fitted.height_felt(F64(reliability) / 100.0), lowest, tallest)
-    else return :not_reached(:above_right)
-  half_felt = kept_between(fitted.height_felt(0.5), series[0].height, height)
+    else return :not_reached(:curve_needs_taller_line)
+  half_felt = kept_between(fitted.height_felt(0.5), trials.lowest_tried(series), height)
     else panic("a line that's felt reliably is felt at least half the time")
   :reached(height, Shape { half_felt, slip: fitted.slip })
 }

@@ -16,7 +16,8 @@ test "someone who never misses is credited with the lowest line that they tried,
 test "a curve that would get there only above the tallest line isn't extended" {
   expect find(answers(3, [(0.2, 35, 65), (0.4, 55, 45), (0.6, 80, 20)]), 90)
     is :not_reached(:too_many_misses)
-  expect find(answers(2, [(0.4, 10, 10), (0.5, 12, 0)]), 90) is :not_reached(:above_right)
+  expect find(answers(2, [(0.4, 10, 10), (0.5, 12, 0)]), 90)
+    is :not_reached(:curve_needs_taller_line)
 }
 
 test "answers that level off below the reliable rate don't pass as slips" {
@@ -120,7 +121,7 @@ test "someone who never misses in plenty of trials is always served" {
 test "twenty right answers rule out luck, but can't show that a line is felt 99% of the time" {
   series = answers(2, [(1, 20, 0)])
   expect evidence.weigh(series, 99) == :convincing
-  expect find(series, 99) is :not_reached(:above_right)
+  expect find(series, 99) is :not_reached(:curve_needs_taller_line)
 }
 
 test "asking for less reliability never takes a taller line, or loses a threshold" {

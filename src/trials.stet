@@ -27,6 +27,15 @@ pub fn Study.material_names(self) -> Map<Text, Name> {
 
 pub fn trial_count(tallies: [Tally]) -> Int { tallies.sum(tally => tally.right + tally.wrong) }
 
+pub fn lowest_tried(series: Series) -> Height {
+  claim series.any(tally => tally.height == result)
+  claim every tally in series { result <= tally.height }
+
+  series[0].height
+}
+
+pub fn tallest_tried(series: Series) -> Height { series[series.size - 1].height }
+
 // The lowest and tallest lines that were got right at least once, or none if no answer was right.
 pub fn span_got_right(series: Series) -> (Height, Height)? {
   claim if result is some((low, high)) {
