@@ -9,6 +9,7 @@ import ./height { Millimeters, Wear }
 import ./panel { Share }
 import ./report
 import ./section { Section }
+import ./sheet { Problem }
 import ./trials { Study }
 import ./uncertainty
 import ./workshop { Heights, Workshop }
@@ -110,7 +111,28 @@ fn estimate(study: Study, made: Workshop, goal: Goal, plan: Plan) -> Text {
 
 fn read_options() -> Options { cli.read<Options>("touch-threshold", reject_repeats: true) }
 
-type BadList { reason: Text }
+type Refusal { code: u8, message: Text }
+
+// How a complaint about each file is worded, and the exit code for a mistake in it.
+table Input | prefix: Str             | subject: Str | mistake_code: u8 {
+  trials    | ""                      | "the trials" | bad_trials
+  list      | "the workshop's list: " | "it"         | cannot_start
+}
+
+fn Input.read<T: Owned>(self, file: cli.FileOrDash, parse: fn(Str) -> T fails Problem) -> T {
+  bytes = io.reader_or_stdin(file.path()).read_all() catch e {
+    fail Refusal { code: cannot_start, message: "{@prefix}{e}" }
+  }
+
+  text = bytes.utf8() else fail Refusal {
+    code: @mistake_code,
+    message: "{@prefix}{@subject} must be saved as UTF-8 text",
+  }
+
+  parse(text) catch problem {
+    fail Refusal { code: @mistake_code, message: "{@prefix}{problem.message()}" }
+  }
+}
 
 fn read_workshop(options: Options) -> Workshop {
   claim if options.heights is some(list) { succeeds and result == :any_material(list.heights) }
@@ -118,9 +140,7 @@ fn read_workshop(options: Options) -> Workshop {
   if options.heights is some(list) { return :any_material(list.heights) }
 
   file = options.workshop else panic("the options have one or the other")
-  bytes = io.reader_or_stdin(file.path()).read_all() catch e { fail BadList { reason: "{e}" } }
-  text = bytes.utf8() else fail BadList { reason: "it must be saved as UTF-8 text" }
-  workshop.read_list(text) catch problem { fail BadList { reason: problem.message() } }
+  Input.list.read(file, workshop.read_list)
 }
 
 fn main() -> u8 {
@@ -139,16 +159,10 @@ fn main() -> u8 {
 
   // This comes first, since a mistake in the list decides the exit code even if the trials have
   // one.
-  made = read_workshop(options) catch e {
-    return stop(cannot_start, "the workshop's list: {e.reason}")
+  made = read_workshop(options) catch e { return stop(e.code, e.message) }
+  study = Input.trials.read(options.trials, trials.read_study) catch e {
+    return stop(e.code, e.message)
   }
-
-  bytes = io.reader_or_stdin(options.trials.path()).read_all() catch e {
-    return stop(cannot_start, "{e}")
-  }
-
-  text = bytes.utf8() else return stop(bad_trials, "the trials must be saved as UTF-8 text")
-  study = trials.read_study(text) catch problem { return stop(bad_trials, problem.message()) }
 
   goal = Goal { share: options.share, reliability: options.reliability, wear: options.wear.mm }
   plan = Plan { resamples: options.resamples, seed: options.seed }

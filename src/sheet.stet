@@ -38,11 +38,15 @@ pub fn Problem.message(self) -> Text {
 // Spreadsheets write an empty row as a line of separators.
 fn is_empty_row(cells: [Text]) -> Bool { cells.all(cell => cell.is_blank()) }
 
-fn headings_of(text: Str, separator: csv.Separator) -> List<Text>? {
+// The first row that isn't empty, and the line where it starts.
+data Headings { names: List<Text>, line: Size }
+
+fn headings_of(text: Str, separator: csv.Separator) -> Headings? {
   var rows = csv.reader(text, separator)
   while rows.next() {
     if not is_empty_row(rows.row) {
-      return rows.row.map(cell => unicode.trim(cell).lower_ascii())
+      names = rows.row.map(cell => unicode.trim(cell).lower_ascii())
+      return Headings { names, line: rows.line }
     }
   }
 
@@ -54,38 +58,25 @@ fn could_hide_row(cell: Str, separator: csv.Separator, width: Size) -> Bool {
   (cell.has('\n') or cell.has('\r')) and cell.bytes.count(byte => byte == separator) >= width - 1
 }
 
-// Moves on to the next row that isn't empty. `width` is the number of headings.
-fn next_row(edit rows: csv.Reader, separator: csv.Separator, width: Size) -> Bool {
-  while rows.next() {
-    if rows.row.any(cell => could_hide_row(cell, separator, width)) {
-      fail Problem.hidden_row(rows.line)
-    }
-
-    if not is_empty_row(rows.row) { return true }
-  }
-
-  false
-}
-
 // The separator that splits the headings into the most of the columns. No other row has a say in
 // it, so the order of the rows can't matter.
 fn separator_of(text: Str, columns: [Column]) -> csv.Separator {
   separators: List<csv.Separator> = [',', ';', '\t', '|']
   separators.max_by(separator => {
     headings = headings_of(text, separator) catch _ { return -1 }
-    columns.count(column => headings is some(names) and names.has(column.heading))
+    columns.count(column => headings is some(found) and found.names.has(column.heading))
   }) else panic("there are four")
 }
 
 // Returns each column's place in a row, in the order of `Column.all`, or none if it isn't wanted.
-fn places_of(wanted: [Column], headings: [Text], line: Size) -> List<Int?> {
+fn places_of(wanted: [Column], headings: Headings) -> List<Int?> {
   var places = List<Int?>.filled(Column.all.size, none)
   for column in wanted {
-    if headings.count(heading => heading == column.heading) > 1 {
-      fail csv.ParseError { line, kind: :duplicate_column }
+    if headings.names.count(heading => heading == column.heading) > 1 {
+      fail csv.ParseError { line: headings.line, kind: :duplicate_column }
     }
 
-    place = headings.find(column.heading) else fail Problem.missing_column(column)
+    place = headings.names.find(column.heading) else fail Problem.missing_column(column)
     places[Int(column)] = place
   }
 
@@ -104,17 +95,27 @@ pub fn Row.read_cell<T>(self, column: Column, parse: fn(Str) -> T?) -> T {
 // Passes on each row below the headings, apart from the empty ones.
 pub fn each_row(text: Str, columns: [Column], handle: fn(Row) fails Problem) {
   separator = separator_of(text, columns)
-  var rows = csv.reader(text, separator)
+  var rows = csv.reader(text, separator), places = List<Int?>()
   {
     headings = headings_of(text, separator) else return
-    _ = next_row(edit rows, separator, headings.size)  // The headings are checked like any row.
-    places = places_of(columns, headings, rows.line)
-    while next_row(edit rows, separator, headings.size) {
-      if rows.row.size != headings.size {
+    width = headings.names.size
+
+    // This starts at the top, since even a heading or an empty row above it could hide a row.
+    while rows.next() {
+      if rows.row.any(cell => could_hide_row(cell, separator, width)) {
+        fail Problem.hidden_row(rows.line)
+      }
+
+      if is_empty_row(rows.row) { continue }
+      if rows.row.size != width {
         fail csv.ParseError { line: rows.line, kind: :wrong_cell_count }
       }
 
-      handle(Row { reader: rows, places })
+      if rows.line == headings.line {
+        places = places_of(columns, headings)
+      } else {
+        handle(Row { reader: rows, places })
+      }
     }
   } catch csv.ParseError(e) {
     fail Problem.not_csv(e)

@@ -65,3 +65,9 @@ test "a stray quote mark is named, and not the missing column or short row that 
   expect complaint(materials_in, "material,\"height_mm\nresin,1\"\n") == hidden_row_at(1)
   expect complaint(materials_in, list_header + "\"resin,1\nzinc,1\"\n") == hidden_row_at(2)
 }
+
+test "such a cell isn't refused if there are no headings, or they can't be read" {
+  blank = "\"\n\t\"\n"
+  expect complaint(materials_in, blank) == "there are no lines that can be made"
+  expect complaint(materials_in, blank + "\"material") == "line 3: a quote isn't closed"
+}
