@@ -79,6 +79,13 @@ fn judge(material: Material, workshop: Workshop, goal: Goal) -> Outcome {
   available = workshop.heights_in(material.name)
   height = panel.lowest_serving(thresholds, available, goal.share, goal.wear)
   counted_at = height else available.max()
+
+  // The code counts thresholds and the claims count findings. Saying so keeps the proof quick.
+  prove if counted_at is some(line) {
+    panel.count_served(thresholds, line - goal.wear)
+      == findings.count(finding => finding is :reached(needed, _) and needed <= line - goal.wear)
+  }
+
   Outcome {
     material,
     findings,
